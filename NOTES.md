@@ -1,0 +1,19 @@
+# Notes
+
+## Open questions about the spec
+- **What is the required honest share?** The spec doesn't say. Here, in every round, the honest
+  nodes that vote must outnumber all the liars. Sleepers and listeners count for neither side.
+- **Does catching a voter undo a grade that was already taken?** Here it doesn't. Each grade is
+  taken at its own tick, and leaves out the voters caught by then. Undoing a lock would be unsafe,
+  since a neighbor who hadn't yet heard the evidence may have decided on it.
+- **Is an echo "taking part"?** Here it isn't. A waking node neither proposes nor votes, but it
+  echoes while it listens, since the grades that it takes are only safe if others hear what it heard.
+
+## Rules that must always hold
+1. While delays stay within the bound and honest voters outnumber the liars, no two villagers ever
+   hold decided logs that conflict.
+2. A voter caught backing two proposals supports neither.
+3. A waking node never votes until it has listened through a complete round.
+4. A booking that my computer has decided is never taken back, and no log gives a night away twice.
+5. Whoever is awake can decide. A majority of all members is never needed.
+6. Every round that broke an assumption is marked, and a conflict is never hidden.
