@@ -1,0 +1,52 @@
+// The log that the villagers share: who has the village hall on which night.
+
+// Members are numbered from 0.
+pub type Member = Size
+
+pub data Booking { member: Member, night: Size }
+
+// Messages carry whole logs, so copies share their bookings.
+pub type BookingLog { pub readonly bookings: Frozen<List<Booking>> }
+  // No log gives a night away twice.
+  claim every later in 0..@bookings.size {
+    every earlier in 0..later { @bookings[earlier].night != @bookings[later].night }
+  }
+
+pub fn BookingLog.empty() -> BookingLog { BookingLog { bookings: Frozen.of([]) } }
+
+pub fn BookingLog.size(self) -> Size { @bookings.size }
+
+pub fn BookingLog.is_booked(self, night: Size) -> Bool {
+  @bookings.any(booking => booking.night == night)
+}
+
+// Adds the booking at the end, unless its night is taken.
+pub fn BookingLog.book(edit self, booking: Booking) {
+  claim @extends(old self)
+  claim if not (old self).is_booked(booking.night) { @bookings.last() == booking }
+
+  if not @is_booked(booking.night) { @bookings.edit_value(bookings => bookings.push(booking)) }
+}
+
+pub fn BookingLog.prefix(self, size: Size) -> BookingLog {
+  require size <= @size()
+  claim result.size() == size and @extends(result)
+
+  if size == @size() { self } else { BookingLog { bookings: Frozen.of(copy @bookings[..size]) } }
+}
+
+// Whether this log is `prefix`, followed by any number of bookings or by none.
+pub fn BookingLog.extends(self, prefix: BookingLog) -> Bool {
+  claim result
+    == (prefix.size() <= @size()
+      and every at in 0..prefix.size() { @bookings[at] == prefix.bookings[at] })
+
+  @bookings.starts_with(prefix.bookings)
+}
+
+pub fn BookingLog.conflicts_with(self, other: BookingLog) -> Bool {
+  // Two logs conflict exactly when they hold different bookings at the same position.
+  claim result == any at in 0..min(@size(), other.size()) { @bookings[at] != other.bookings[at] }
+
+  not @extends(other) and not other.extends(self)
+}
