@@ -1,8 +1,17 @@
-import ./bookings { Booking, BookingLog }
+import ./bookings { Booking, BookingLog, Member }
+import ./tally { Tally }
+import ./timetable { Tick }
 
 // Spells a log with a letter for each night, so that "ab" extends "a" and conflicts with "ac".
 pub fn log_of(nights: Str) -> BookingLog {
   var log = BookingLog.empty()
   for letter in nights.bytes { log.book(Booking { member: 0, night: letter }) }
   log
+}
+
+// The tally of a village of nine after it hears these votes, each as (voter, log, tick).
+pub fn tally_of(votes: [(Member, Str, Tick)]) -> Tally {
+  var tally = Tally.new(9)
+  for (voter, nights, tick) in votes { _ = tally.hear(voter, log_of(nights), tick) }
+  tally
 }

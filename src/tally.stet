@@ -1,0 +1,68 @@
+// The votes that one node heard in one round, and the grades that they earn a log.
+import ./bookings { BookingLog, Member }
+import ./timetable { Grade, Tick }
+
+// The first vote that was heard from a voter, and when a different one was, if ever.
+pub data Ballot { log: BookingLog, heard_at: Tick, caught_at: Tick? = none }
+
+// It has a place for each member.
+pub type Tally { pub readonly ballots: List<Ballot?> }
+
+pub fn Tally.new(members: Size) -> Tally { Tally { ballots: List.filled_by(members, _ => none) } }
+
+// Records a vote, and returns true if it's news that has to be echoed. Two votes are enough to
+// convict a voter, so a third isn't news.
+pub fn Tally.hear(edit self, voter: Member, log: BookingLog, tick: Tick) -> Bool {
+  require voter < @ballots.size
+  spec before = (old @ballots)[voter]
+  claim @ballots == (old @ballots).with_item_at(voter, @ballots[voter])
+  claim result == (@ballots[voter] != before)
+  claim if before is none { @ballots[voter] == Ballot { log, heard_at: tick } }
+
+  // A voter is caught as soon as two of its votes differ, only then, and for good.
+  claim if before is some(first) {
+    is_caught_now = first.caught_at is none and first.log != log
+    @ballots[voter] == if is_caught_now { Ballot { ..first, caught_at: tick } } else { first }
+  }
+
+  edit ballot = @ballots[voter] else {
+    @ballots[voter] = Ballot { log, heard_at: tick }
+    return true
+  }
+
+  if ballot.caught_at is not none or ballot.log == log { return false }
+  ballot.caught_at = tick
+  true
+}
+
+pub fn is_heard_by(ballot: Ballot?, tick: Int) -> Bool {
+  ballot is some(heard) and heard.heard_at <= tick
+}
+
+pub fn is_caught_by(ballot: Ballot?, tick: Int) -> Bool {
+  ballot is some(heard) and heard.caught_at is some(caught_at) and caught_at <= tick
+}
+
+// A vote for a log is also a vote for each of its prefixes.
+pub fn supports(ballot: Ballot?, grade: Grade, log: BookingLog) -> Bool {
+  // A voter caught backing two proposals supports neither, nor any other.
+  claim if ballot?.caught_at is some(caught_at) and caught_at <= grade.taken_at { not result }
+
+  ballot is some(heard)
+    and is_heard_by(ballot, grade.votes_by)
+    and not is_caught_by(ballot, grade.taken_at)
+    and heard.log.extends(log)
+}
+
+pub fn Tally.support(self, grade: Grade, log: BookingLog) -> Size {
+  @ballots.count(ballot => supports(ballot, grade, log))
+}
+
+// Caught voters still count here. If they didn't, a liar could lower the bar for one node alone.
+pub fn Tally.turnout(self, grade: Grade) -> Size {
+  @ballots.count(ballot => is_heard_by(ballot, grade.taken_at))
+}
+
+pub fn Tally.has_majority(self, grade: Grade, log: BookingLog) -> Bool {
+  2 * @support(grade, log) > @turnout(grade)
+}
