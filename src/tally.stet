@@ -1,4 +1,6 @@
 // The votes that one node heard in one round, and the grades that they earn a log.
+part proofs/tally
+
 import ./bookings { BookingLog, Member }
 import ./timetable { Grade, Tick }
 
@@ -65,4 +67,75 @@ pub fn Tally.turnout(self, grade: Grade) -> Size {
 
 pub fn Tally.has_majority(self, grade: Grade, log: BookingLog) -> Bool {
   2 * @support(grade, log) > @turnout(grade)
+}
+
+// The longest log that earns this grade. It's none if even the empty log doesn't.
+pub fn Tally.winner(self, grade: Grade) -> BookingLog? {
+  claim if result is some(log) { @has_majority(grade, log) }
+  claim every other: BookingLog {
+    if @has_majority(grade, other) { result is some(log) and log.extends(other) }
+  }
+
+  var longest = BookingLog.empty()
+  if not @has_majority(grade, longest) {
+    prove every other: BookingLog { not @has_majority(grade, other) } by {
+      prefix_keeps_majority(self, grade, other, longest)
+    }
+
+    return none
+  }
+
+  for at, ballot in @ballots {
+    invariant @has_majority(grade, longest)
+    invariant every other: BookingLog {
+      every done in 0..at {
+        if @has_majority(grade, other) and supports(@ballots[done], grade, other) {
+          other.size() <= longest.size()
+        }
+      }
+    }
+
+    if ballot is some(heard) { longest = @lengthen(grade, longest, heard.log) }
+  }
+
+  prove every other: BookingLog {
+    if @has_majority(grade, other) { longest.extends(other) }
+  } by {
+    majorities_agree(self, grade, longest, other)
+  }
+
+  longest
+}
+
+// The longest prefix of `log` that has a majority, or `known` if none is longer than that.
+fn Tally.lengthen(self, grade: Grade, known: BookingLog, log: BookingLog) -> BookingLog {
+  proved require @has_majority(grade, known)
+  claim @has_majority(grade, result) and result.size() >= known.size()
+  claim every other: BookingLog {
+    if @has_majority(grade, other) and log.extends(other) { other.size() <= result.size() }
+  }
+
+  var longest = known, limit = log.size()
+  while longest.size() < limit {
+    invariant @has_majority(grade, longest) and longest.size() >= known.size()
+    invariant limit <= log.size()
+    invariant every other: BookingLog {
+      if @has_majority(grade, other) and log.extends(other) { other.size() <= limit }
+    }
+
+    middle = log.prefix((longest.size() + limit + 1) / 2)
+    if @has_majority(grade, middle) {
+      longest = middle
+    } else {
+      prove every other: BookingLog {
+        if other.extends(middle) { not @has_majority(grade, other) }
+      } by {
+        prefix_keeps_majority(self, grade, other, middle)
+      }
+
+      limit = middle.size() - 1
+    }
+  }
+
+  longest
 }

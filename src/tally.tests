@@ -46,3 +46,40 @@ test "only a voter's first two different votes are news" {
   for nights in ["a", "a", "ab", "ab", "c"] { news.push(tally.hear(0, log_of(nights), 11)) }
   expect news == [true, false, true, false, false]
 }
+
+test "voters who split still agree on what their logs share" {
+  tally = tally_of([(0, "abcd", 11), (1, "abce", 11), (2, "abf", 11), (3, "g", 11)])
+  expect tally.winner(each(Grade.all)) == log_of("ab")
+  expect tally_of([]).winner(each(Grade.all)) is none
+}
+
+// Small ranges make voters repeat and logs overlap.
+type Voter = Int where 0 <= it < 5
+type Spelling = Int where 0 <= it < 7
+const spellings: List<Text> = ["", "a", "ab", "abc", "abd", "ac", "b"]
+
+// Counts straight from the list of votes, in the order that they came.
+fn model_winner(votes: [(Member, Str, Tick)], votes_by: Int, taken_at: Int) -> BookingLog? {
+  by_voter = votes.filter(vote => vote.2 <= taken_at).group_by(vote => vote.0)
+  winners = spellings.filter(spelling => {
+    backers = by_voter.count((_, own) => {
+      own[0].2 <= votes_by and own[0].1.starts_with(spelling) and own.all(it => it.1 == own[0].1)
+    })
+
+    backers > by_voter.size - backers
+  })
+
+  log_of(try winners.max_by(spelling => spelling.size))
+}
+
+test "the winners match a plain count" (drawn: List<(Voter, Spelling, Tick)>) {
+  var votes = List<(Member, Str, Tick)>()
+  for (voter, spelling, tick) in drawn.sorted_by(vote => vote.2) {
+    votes.push((voter, spellings[spelling], tick))
+  }
+
+  tally = tally_of(votes)
+  expect tally.winner(:candidate) == model_winner(votes, 40, 40)
+  expect tally.winner(:locked) == model_winner(votes, 30, 50)
+  expect tally.winner(:decided) == model_winner(votes, 20, 60)
+}
