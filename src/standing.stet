@@ -1,0 +1,34 @@
+// The three logs that a node carries from one round to the next, and through its sleep.
+import ./bookings { BookingLog }
+import ./tally { Tally }
+
+pub type Standing {
+  pub readonly candidate: BookingLog,  // The node builds its proposals on this.
+  pub readonly lock: BookingLog,       // It only votes for logs that extend this.
+  pub readonly decided: BookingLog,    // This is final.
+}
+  claim @candidate.extends(@lock) and @lock.extends(@decided)
+
+pub fn Standing.new() -> Standing {
+  empty = BookingLog.empty()
+  Standing { candidate: empty, lock: empty, decided: empty }
+}
+
+// Where a node stands once it has listened through the whole round that `tally` is from.
+pub fn Standing.after(self, tally: Tally) -> Standing {
+  // No round takes back a decided booking, whatever was heard in it.
+  claim result.decided.extends(@decided)
+
+  // Nothing is decided without a majority of the voters heard.
+  claim result.decided == @decided or tally.has_majority(:decided, result.decided)
+
+  decided = adopt(tally.winner(:decided), @decided)
+  lock = adopt(tally.winner(:locked), decided)
+  Standing { candidate: adopt(tally.winner(:candidate), lock), lock, decided }
+}
+
+// While the assumptions hold, there's always a winner and it extends `surer`. When they don't, the
+// node holds on to what it's surer of, so that the village can recover.
+fn adopt(winner: BookingLog?, surer: BookingLog) -> BookingLog {
+  if winner is some(log) and log.extends(surer) { log } else { surer }
+}
