@@ -20,3 +20,7 @@ pub table Grade | votes_by: Tick              | taken_at: Tick {
   locked        | vote_tick + 2 * delay_bound | vote_tick + 4 * delay_bound
   decided       | vote_tick + 1 * delay_bound | vote_tick + 5 * delay_bound
 }
+
+pub fn round_of(time: Size) -> Size { time / ticks_per_round }
+
+pub fn tick_of(time: Size) -> Tick { time % ticks_per_round }

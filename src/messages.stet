@@ -1,0 +1,12 @@
+// What nodes send each other. Votes and proposals count as signed: anyone can pass one on, but the
+// simulator lets nobody make one in an honest member's name.
+import ./bookings { BookingLog, Member }
+
+pub data Proposal { round: Size, proposer: Member, log: BookingLog }
+
+pub data Vote { round: Size, voter: Member, log: BookingLog }
+
+// All that one node has to say in one tick.
+pub data Packet { proposal: Proposal? = none, vote: Vote? = none, echoes: List<Vote> = [] }
+
+pub fn Packet.is_empty(self) -> Bool { @proposal is none and @vote is none and @echoes.is_empty() }

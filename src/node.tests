@@ -1,0 +1,73 @@
+import ./helpers { log_of }
+
+fn new_node() -> Node { Node.new(0, 5) }
+
+fn at(round: Size, tick: Tick) -> Size { round * 61 + tick }
+
+fn vote_for(nights: Str, round: Size, voter: Member) -> Vote {
+  Vote { round, voter, log: log_of(nights) }
+}
+
+// Keeps the node awake with no mail from `from` until just before `until`, and returns its votes.
+fn Node.idle(edit self, from: Size, until: Size) -> List<Vote> {
+  var votes = List<Vote>()
+  for now in from..until {
+    if @tick(now, []).vote is some(vote) { votes.push(vote) }
+  }
+
+  votes
+}
+
+// Keeps the node awake until `now`, hands it a packet, and returns what it sends then.
+fn Node.deliver(edit self, now: Size, packet: Packet) -> Packet {
+  _ = @idle(@next_time, now)
+  @tick(now, [Frozen.of(packet)])
+}
+
+test "a founder listens through round 0, and then votes once a round" {
+  var node = new_node()
+  expect node.idle(0, at(3, 0)) == [vote_for("", 1, 0), vote_for("", 2, 0)]
+}
+
+test "a waking node first votes after the first round that it hears all of" {
+  (woke, first_round) = each((at(3, 60), 5), (at(4, 0), 5), (at(4, 1), 6), (at(4, 10), 6))
+  var node = new_node()
+  expect node.idle(woke, at(7, 0))[0].round == first_round
+}
+
+test "a nap of one tick sends a node back to listening" {
+  var node = new_node()
+  _ = node.idle(0, at(2, 5))
+  expect node.idle(at(2, 6), at(5, 0)) == [vote_for("", 4, 0)]
+}
+
+test "a listener decides from one voter in five, and goes on to vote for that log" {
+  var node = new_node()
+  _ = node.idle(at(7, 0), at(7, 1))
+  _ = node.deliver(at(7, 20), Packet { vote: vote_for("ab", 7, 3) })
+  expect node.idle(at(7, 21), at(8, 11)) == [vote_for("ab", 8, 0)]
+  expect node.standing.decided == log_of("ab")
+}
+
+test "a node that missed a tick of a round concludes nothing from it" {
+  var node = new_node()
+  _ = node.deliver(at(1, 15), Packet { vote: vote_for("a", 1, 3) })
+  _ = node.idle(at(1, 17), at(2, 0))
+  expect node.standing == Standing.new()
+}
+
+test "a vote is echoed once, and so is the evidence against its voter" {
+  var node = new_node()
+  first = vote_for("a", 1, 3)
+  second = vote_for("b", 1, 3)
+  expect node.deliver(at(1, 12), Packet { vote: first }).echoes == [first]
+  expect node.deliver(at(1, 13), Packet { echoes: [first, second, second] }).echoes == [second]
+  expect node.deliver(at(1, 14), Packet { vote: vote_for("c", 1, 3) }).is_empty()
+}
+
+test "votes from other rounds, from strangers and in round 0 are ignored" {
+  (now, round, voter) = each((at(2, 12), 1, 3), (at(2, 12), 3, 3), (at(2, 12), 2, 5), (12, 0, 3))
+  var node = new_node()
+  expect node.deliver(now, Packet { vote: vote_for("a", round, voter) }).is_empty()
+  expect node.tally.turnout(:decided) == 0
+}
