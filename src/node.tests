@@ -1,6 +1,8 @@
 import ./helpers { log_of }
 
-fn new_node() -> Node { Node.new(0, 5) }
+const test_lottery = Lottery { seed: 1 }
+
+fn new_node() -> Node { Node.new(0, 5, test_lottery) }
 
 fn at(round: Size, tick: Tick) -> Size { round * 61 + tick }
 
@@ -70,4 +72,49 @@ test "votes from other rounds, from strangers and in round 0 are ignored" {
   var node = new_node()
   expect node.deliver(now, Packet { vote: vote_for("a", round, voter) }).is_empty()
   expect node.tally.turnout(:decided) == 0
+}
+
+fn proposal_of(nights: Str, round: Size, proposer: Member) -> Packet {
+  Packet { proposal: Proposal { round, proposer, log: log_of(nights) } }
+}
+
+fn by_falling_ticket(round: Size) -> List<Member> {
+  members: List<Member> = [1, 2, 3, 4]
+  members.sorted_by(member => test_lottery.ticket(round, member)).reversed()
+}
+
+test "a node votes for the best ticket that extends its lock" {
+  var node = new_node()
+  _ = node.deliver(at(1, 15), Packet { vote: vote_for("a", 1, 3) })
+  ranked = by_falling_ticket(2)
+  _ = node.deliver(at(2, 1), proposal_of("ad", 2, ranked[2]))
+  _ = node.deliver(at(2, 2), proposal_of("b", 2, ranked[0]))
+  _ = node.deliver(at(2, 3), proposal_of("ac", 2, ranked[1]))
+  _ = node.deliver(at(2, 4), proposal_of("ax", 2, ranked[1]))
+  expect node.deliver(at(2, 10), proposal_of("ae", 2, ranked[3])).vote == vote_for("ac", 2, 0)
+}
+
+test "a proposal counts up to the tick of the vote, and only in its own round" {
+  var node = new_node()
+  expect node.deliver(at(1, 10), proposal_of("a", 1, 3)).vote == vote_for("a", 1, 0)
+  expect node.deliver(at(2, 10), proposal_of("b", each(1, 3), 3)).vote == vote_for("", 2, 0)
+}
+
+test "a node proposes its wishes on top of its candidate, until they're decided" {
+  var node = new_node()
+  node.request('a')
+  node.request('c')
+  _ = node.deliver(at(1, 35), Packet { vote: vote_for("ba", 1, 3) })
+  expect node.deliver(at(2, 0), Packet {}) == proposal_of("bac", 2, 0)
+  expect node.wishes.size == 2
+
+  _ = node.deliver(at(2, 15), Packet { vote: vote_for("ba", 2, 3) })
+  _ = node.idle(at(2, 16), at(3, 0))
+  expect node.wishes == ['c']
+}
+
+test "every member wins its share of lotteries" {
+  var wins = [0; 5]
+  for round in 0..1000 { wins[by_falling_ticket(round)[0]] += 1 }
+  expect wins[1..].all(count => 200 <= count <= 300)
 }
