@@ -82,9 +82,7 @@ fn Node.note_time(edit self, now: Size) {
 }
 
 // Whether it has missed no tick since `round` began.
-pub fn Node.is_awake_since_round(self, round: Int) -> Bool {
-  @awake_since <= round * ticks_per_round
-}
+fn Node.is_awake_since_round(self, round: Int) -> Bool { @awake_since <= round * ticks_per_round }
 
 // Only a node that heard all of the last round holds a lock that protects what was decided in it.
 fn Node.may_take_part(self) -> Bool { @is_awake_since_round(@round - 1) }

@@ -2,6 +2,7 @@
 import random { Rng }
 import ./attendance { Attendance }
 import ./audit { Breach }
+import ./liars { Liars, Trick }
 import ./lottery { Lottery }
 import ./network { Network }
 import ./nights { draw_free_night }
@@ -13,8 +14,9 @@ import ./timetable { ticks_per_round }
 pub data Outcome {
   number: Size,
   round: Round,
-  was_awake: List<Bool>,  // For each honest member, whether it was on at any tick of the round.
+  ticks_awake: List<Int>,  // For each honest member.
   slowest_delay: Int,
+  trick: Trick,
 }
 
 pub fn Outcome.breaches(self) -> List<Breach> { audit.breaches(@round, @slowest_delay) }
@@ -22,6 +24,7 @@ pub fn Outcome.breaches(self) -> List<Breach> { audit.breaches(@round, @slowest_
 pub type Village {
   scenario: Scenario,
   nodes: List<Node>,  // The honest members.
+  liars: Liars,
   attendance: Attendance,
   network: Network,
   rng: Rng,
@@ -34,6 +37,7 @@ pub fn Village.new(scenario: Scenario) -> Village {
   Village {
     scenario,
     nodes: List.filled_by(scenario.honest(), member => Node.new(member, scenario.members, lottery)),
+    liars: Liars.new(scenario, rng.next()),
     attendance: Attendance.new(scenario, rng.next()),
     network: Network.new(scenario, rng.next()),
     rng,
@@ -45,29 +49,37 @@ pub fn Village.play_round(edit self) -> Outcome {
   number = @next_round
   @next_round += 1
   @network.start_round()
+  @liars.start_round()
   @make_wishes()
 
-  var seats = List.filled(@nodes.size, Seat {}), was_awake = List.filled(@nodes.size, false)
+  var seats = List.filled(@nodes.size, Seat {}), ticks_awake = List.filled(@nodes.size, 0)
   for now in number * ticks_per_round..@next_round * ticks_per_round {
     @attendance.tick()
     for member, inbox in @network.arrivals(now) {
       if not @attendance.is_awake[member] { continue }
-      was_awake[member] = true
+      ticks_awake[member] += 1
       packet = @nodes[member].tick(now, inbox)
       if packet.vote is some(vote) { seats[member].vote = vote.log }
+      @liars.overhear(packet)
       if not packet.is_empty() { @network.broadcast(now, member, packet) }
     }
+
+    @liars.tick(now, edit @network)
   }
 
   for member, node in @nodes {
     seats[member].standing = node.standing
-    if @attendance.is_awake[member] and node.is_awake_since_round(number) {
-      seats[member].tally = node.tally
-    }
+    if ticks_awake[member] == ticks_per_round { seats[member].tally = node.tally }
   }
 
   seats.grow_by(@scenario.liars, Seat { is_liar: true })
-  Outcome { number, round: Round { seats }, was_awake, slowest_delay: @network.slowest }
+  Outcome {
+    number,
+    round: Round { seats },
+    ticks_awake,
+    slowest_delay: @network.slowest,
+    trick: @liars.trick,
+  }
 }
 
 // Each villager wants one night at a time, which looks free on their own computer.

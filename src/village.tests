@@ -21,7 +21,7 @@ test "when all are awake and honest, all decide a booking in every round" (seed:
 test "the log keeps growing though a majority of the members is never awake" {
   run = play(Scenario { members: 60, liars: 0, awake: 20, rounds: 40 })
   for outcome in run[1..] {
-    expect outcome.was_awake.count(was_awake => was_awake) < 30
+    expect outcome.ticks_awake.count(ticks => ticks > 0) < 30
     expect outcome.breaches() == [] and not outcome.has_conflict()
     expect outcome.most_decided() == outcome.number
   }
@@ -47,4 +47,83 @@ test "storms can split the village, and the conflict is found" {
 test "a seed repeats its run, and another seed doesn't" {
   expect play(Scenario { rounds: 5, seed: 3 }) == play(Scenario { rounds: 5, seed: 3 })
   expect play(Scenario { rounds: 5, seed: 3 }) != play(Scenario { rounds: 5, seed: 4 })
+}
+
+// Checks that a real run is one that the proof in safety.stet is about, and that it ends as the
+// proof says. Returns how many rounds came before the first that was marked.
+fn check_run(scenario: Scenario) -> Int {
+  run = play(scenario)
+  expect run[0].most_decided() == 0
+  var sound_rounds = 0
+  for number in 1..run.size {
+    outcome = run[number]
+    expect outcome.round.follows(run[number - 1].round)
+    expect outcome.breaches().has(:late_message) or outcome.round.is_timely()
+    if sound_rounds < number - 1 or outcome.breaches() != [] { continue }
+
+    sound_rounds += 1
+    seats = outcome.round.seats
+    for a in seats {
+      for b in seats {
+        expect not a.standing.decided.conflicts_with(b.standing.decided)
+        if a.tally is not none { expect a.standing.lock.extends(b.standing.decided) }
+
+        // So every voter can accept any honest proposal of the next round.
+        if a.tally is not none and b.tally is not none {
+          expect a.standing.candidate.extends(b.standing.lock)
+        }
+      }
+    }
+  }
+
+  sound_rounds
+}
+
+type Few = Int where 0 <= it <= 4
+type Delay = Int where 1 <= it <= 13
+
+test "any village keeps the rules, and agrees until a round is marked" (
+  others: Few,
+  liars: Few,
+  awake: scenario.Percent,
+  stay: Few,
+  delay: Delay,
+  is_stormy: Bool,
+  seed: u64,
+) {
+  members = 1 + 2 * others + liars
+  storms = if is_stormy { 25 } else { 0 }
+  _ = check_run(Scenario { members, liars, rounds: 8, awake, stay: 1 + stay, delay, storms, seed })
+}
+
+test "liars who are outnumbered by just one never split the village" {
+  liars = each(1, 2, 3)
+  for seed in 0..10 {
+    scenario = Scenario { members: 2 * liars + 1, liars, awake: 100, rounds: 60, seed: u64(seed) }
+    expect check_run(scenario) == 60
+  }
+}
+
+test "liars never split a village that comes and goes" {
+  var sound_rounds = 0
+  for seed in 0..20 {
+    sound_rounds += check_run(Scenario { members: 14, awake: 65, stay: 2, seed: u64(seed) })
+  }
+
+  expect sound_rounds >= 300
+}
+
+test "the liars really do get caught, and make honest nodes grade differently" {
+  run = play(Scenario { members: 5, liars: 2, awake: 100, rounds: 300 })
+  standings = run.map(outcome => outcome.round.seats[..3].map(seat => seat.standing))
+  expect standings.any(all => all[0].decided != all[1].decided)
+  expect standings.any(all => all[0].lock != all[1].lock)
+  expect run.any(outcome => outcome.round.seats[0].tally?.ballots[4]?.caught_at is not none)
+  expect run[300].most_decided() >= 200
+}
+
+test "liars who outnumber the honest voters can split the village, in marked rounds" {
+  run = play(Scenario { members: 12, liars: 4, awake: 30, rounds: 150, seed: each(0, 1, 2, 3) })
+  first = run.find_where(outcome => outcome.has_conflict()) else panic("expected a conflict")
+  expect run[1..=first].any(outcome => outcome.breaches() == [:too_few_honest])
 }
