@@ -50,3 +50,10 @@ pub fn BookingLog.conflicts_with(self, other: BookingLog) -> Bool {
 
   not @extends(other) and not other.extends(self)
 }
+
+// How many bookings the two logs start with before they differ, or one of them ends.
+pub fn BookingLog.shared_size(self, other: BookingLog) -> Size {
+  var size: Size = 0
+  while size < min(@size(), other.size()) and @bookings[size] == other.bookings[size] { size += 1 }
+  size
+}

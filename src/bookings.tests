@@ -17,3 +17,8 @@ test "a night goes to whoever booked it first" {
   log.book(Booking { member: 2, night: 7 })
   expect log.bookings.value == [Booking { member: 1, night: 7 }]
 }
+
+test "two logs share what comes before their first difference" {
+  expect log_of("abc").shared_size(log_of(each("ab", "abd", "abdc"))) == 2
+  expect log_of("abc").shared_size(log_of(each("", "xbc"))) == 0
+}

@@ -1,0 +1,70 @@
+// These tests run the real main on a simulated machine.
+import server/scenarios { CommandResult, run_command }
+
+fn with_tool(scene: fn()) { scenarios.run(main, autostart: false, scene) }
+
+test "a run shows attendance, grades, decisions and the rounds that broke an assumption"
+    with scenarios {
+  expected = """
+    6 members, 1 lying, seed 3
+    # voted   o on, but didn't vote   . asleep   ? liar   x liar caught voting twice
+    Then come the honest votes, and the length of the log that listeners hold at each grade.
+
+    round  ABCDEF  honest  candidate    locked   decided  newly decided
+        1  oooo#x       1          0         0         0
+           ^ BROKEN: 1 honest voter didn't outnumber 1 liar
+        2  ###o#?       4          1         1         1  night 85 for Eli
+        3  .####x       4          2         2         2  night 65 for Dot
+        4  ..###?       3          3         3         3  night 19 for Cy
+
+    The longest decided log has 3 bookings after 4 rounds.
+    Rounds without a majority of all members: 1.
+    Rounds that broke an assumption: 1, starting with round 1.
+    All decided logs agree.
+
+    """
+  with_tool(() => {
+    expect run_command("--members 6 --liars 1 --awake 70 --rounds 4 --seed 3")
+      == CommandResult { stdout: expected }
+  })
+}
+
+test "a conflict is shown once, and the exit code is 1" with scenarios {
+  ending = """
+        2  ####       4          2         2         2  night 22 for Ben
+           ^ BROKEN: a message took 63 ticks, and the bound is 10
+           ^ CONFLICT: as booking 2, Ada decided night 22 for Ben, and Cy decided night 59 for Cy
+        3  ####       4          2         2         2
+           ^ BROKEN: a message took 33 ticks, and the bound is 10
+
+    The longest decided log has 2 bookings after 3 rounds.
+    Rounds without a majority of all members: 0.
+    Rounds that broke an assumption: 2, starting with round 2.
+    Decided logs have been in CONFLICT since round 2.
+
+    """
+  with_tool(() => {
+    run = run_command("--members 4 --liars 0 --awake 100 --storms 100 --rounds 3 --seed 2")
+    expect run.exit_code == 1 and run.stdout.ends_with(ending)
+  })
+}
+
+test "a round that nobody heard has no grades" with scenarios {
+  with_tool(() => {
+    run = run_command("--members 3 --liars 1 --awake 0 --rounds 1")
+    expect run.stdout.contains("    1  ..?       0          -         -         -\n")
+  })
+}
+
+test "a wrong option is refused with exit code 2" with scenarios {
+  (options, message) = each(
+    ("--members 2 --liars 2", "at least one member must be honest"),
+    ("--awake 101", "--awake must be 0 to 100"),
+    ("--rounds 0", "--rounds must be at least 1, and not too large"),
+    ("--delay 0", "--delay must be at least 1, and not too large"),
+  )
+  with_tool(() => {
+    expect run_command(options)
+      == CommandResult { exit_code: 2, stderr: "village: {message} (see --help)\n" }
+  })
+}

@@ -1,0 +1,158 @@
+// Turns a run into text: a line or a few for each round, and a summary.
+import ./audit { Breach, Conflict }
+import ./bookings { Booking, BookingLog, Member }
+import ./safety { Round }
+import ./scenario { Scenario }
+import ./timetable { delay_bound }
+import ./village { Outcome }
+
+const first_names: List<Text> = [
+  "Ada", "Ben", "Cy", "Dot", "Eli", "Fay", "Gus", "Hal", "Ida", "Jo", "Kit", "Lou", "Mae",
+  "Ned", "Oz", "Pam", "Quin", "Ray", "Sue", "Tom", "Una", "Val", "Wes", "Xia", "Yan", "Zoe",
+]
+
+// After Zoe comes Ada2.
+pub fn name_of(member: Member) -> Text {
+  name = first_names[member % first_names.size]
+  if member < first_names.size { name } else { "{name}{member / first_names.size + 1}" }
+}
+
+expect name_of(0) == "Ada" and name_of(25) == "Zoe" and name_of(26) == "Ada2"
+
+table Presence | symbol: Str | meaning: Str {
+  voted        | "#"         | "voted"
+  listening    | "o"         | "on, but didn't vote"
+  asleep       | "."         | "asleep"
+  liar         | "?"         | "liar"
+  caught       | "x"         | "liar caught voting twice"
+}
+
+fn presence_of(outcome: Outcome, member: Member) -> Presence {
+  seats = outcome.round.seats
+  if seats[member].is_liar {
+    is_caught = seats.any(seat => seat.tally?.ballots[member]?.caught_at is not none)
+    return if is_caught { :caught } else { :liar }
+  }
+
+  if seats[member].vote is not none { return :voted }
+  if outcome.ticks_awake[member] > 0 { :listening } else { :asleep }
+}
+
+pub type Report {
+  scenario: Scenario,
+  longest: BookingLog = BookingLog.empty(),  // The longest log that anyone has decided.
+  thin_rounds: Int = 0,  // Those in which at most half of the members could vote.
+  broken_rounds: Int = 0,
+  first_broken: Size? = none,
+  pub readonly first_conflict: Size? = none,
+}
+
+pub fn Report.new(scenario: Scenario) -> Report { Report { scenario } }
+
+pub fn Report.heading(self) -> Text {
+  initials = List.filled_by(@scenario.members, member => copy name_of(member)[..1]).join("")
+  """
+    {@scenario.members.with_noun("member", "members")}, {@scenario.liars} lying, seed {@scenario.seed}
+    {Presence.all.map(it => "{it.symbol} {it.meaning}").join("   ")}
+    Then come the honest votes, and the length of the log that listeners hold at each grade.
+
+    {row("round", initials, "honest", ["candidate", "locked", "decided"], "newly decided")}
+    """
+}
+
+fn row(round: Str, members: Str, honest: Str, grades: [Text], news: Str) -> Text {
+  columns = grades.map(grade => grade.pad_start(9)).join(" ")
+  "{round.pad_start(5)}  {members}  {honest.pad_start(6)}  {columns}  {news}".trim_end()
+}
+
+// Takes the rounds in order, and returns each one's lines.
+pub fn Report.add(edit self, outcome: Outcome) -> List<Text> {
+  round = outcome.round
+  strip = List.filled_by(round.seats.size, member => presence_of(outcome, member).symbol).join("")
+  news = @take_news(round).map(booking => describe(booking)).join(", ")
+  var lines: List<Text> = [
+    row("{outcome.number}", strip, "{round.honest_votes()}", grade_columns(round), news),
+  ]
+
+  if 2 * (round.honest_votes() + round.liars()) <= round.seats.size { @thin_rounds += 1 }
+  breaches = outcome.breaches()
+  for breach in breaches { lines.push("       ^ BROKEN: {explain(breach, outcome)}") }
+  if not breaches.is_empty() {
+    @broken_rounds += 1
+    @first_broken = @first_broken else outcome.number
+  }
+
+  // Decided logs only grow, so a conflict never goes away, and is only shown once.
+  if @first_conflict is none and audit.find_conflict(round) is some(conflict) {
+    @first_conflict = outcome.number
+    lines.push("       ^ CONFLICT: {explain_conflict(conflict, round)}")
+  }
+
+  lines
+}
+
+// The bookings that the longest decided log has gained, or that differ if a fork has overtaken it.
+fn Report.take_news(edit self, round: Round) -> List<Booking> {
+  seat = round.seats.max_by(seat => seat.standing.decided.size()) else panic("there are members")
+  decided = seat.standing.decided
+  if decided.size() <= @longest.size() { return [] }
+  known = replace(edit @longest, decided)
+  decided.bookings[decided.shared_size(known)..]
+}
+
+fn grade_columns(round: Round) -> List<Text> {
+  standings = round.seats.filter(seat => seat.tally is not none).map(seat => seat.standing)
+  [
+    span(standings.map(standing => standing.candidate.size())),
+    span(standings.map(standing => standing.lock.size())),
+    span(standings.map(standing => standing.decided.size())),
+  ]
+}
+
+fn span(sizes: [Size]) -> Text {
+  (some(low), some(high)) = (sizes.min(), sizes.max()) else return "-"
+  if low == high { "{low}" } else { "{low}-{high}" }
+}
+
+fn describe(booking: Booking) -> Text { "night {booking.night} for {name_of(booking.member)}" }
+
+fn explain(breach: Breach, outcome: Outcome) -> Text {
+  match breach {
+    :too_few_honest => {
+      voters = outcome.round.honest_votes().with_noun("honest voter", "honest voters")
+      "{voters} didn't outnumber {outcome.round.liars().with_noun("liar", "liars")}"
+    }
+    :late_message => "a message took {outcome.slowest_delay} ticks, and the bound is {delay_bound}"
+  }
+}
+
+fn explain_conflict(conflict: Conflict, round: Round) -> Text {
+  first = round.seats[conflict.first].standing.decided
+  second = round.seats[conflict.second].standing.decided
+  at = first.shared_size(second)
+  "as booking {at + 1}, {name_of(conflict.first)} decided {describe(first.bookings[at])}, and "
+    + "{name_of(conflict.second)} decided {describe(second.bookings[at])}"
+}
+
+pub fn Report.summary(self) -> Text {
+  rounds = @scenario.rounds.with_noun("round", "rounds")
+  broken = if @first_broken is some(first) {
+    "{@broken_rounds}, starting with round {first}"
+  } else {
+    "none"
+  }
+
+  agreement = if @first_conflict is some(first) {
+    "Decided logs have been in CONFLICT since round {first}."
+  } else {
+    "All decided logs agree."
+  }
+
+  """
+
+    The longest decided log has {@longest.size().with_noun("booking", "bookings")} after {rounds}.
+    Rounds without a majority of all members: {@thin_rounds}.
+    Rounds that broke an assumption: {broken}.
+    {agreement}
+    """
+}
