@@ -7,7 +7,10 @@ import ./village { Village }
 
 fn main() -> u8 {
   scenario = cli.read<Scenario>("village") catch e { return cli.report(e) }
-  var village = Village.new(scenario), report = Report.new(scenario)
+  var village = Village.new(scenario)
+  var report = Report.new(scenario)
+    else return cli.report(cli.invalid("village", "--watch must name an honest member"))
+
   Console.print(report.heading())
   _ = village.play_round()  // Round 0 has nothing to show, since everyone only listens.
   for _ in 0..scenario.rounds {

@@ -61,10 +61,23 @@ test "a wrong option is refused with exit code 2" with scenarios {
     ("--members 2 --liars 2", "at least one member must be honest"),
     ("--awake 101", "--awake must be 0 to 100"),
     ("--rounds 0", "--rounds must be at least 1, and not too large"),
+    ("--watch Zoe", "--watch must name an honest member"),
+    ("--watch Nobody", "--watch must name an honest member"),
     ("--delay 0", "--delay must be at least 1, and not too large"),
   )
   with_tool(() => {
     expect run_command(options)
       == CommandResult { exit_code: 2, stderr: "village: {message} (see --help)\n" }
+  })
+}
+
+test "--watch shows a member's own count, or why it has none" with scenarios {
+  with_tool(() => {
+    run = run_command("--members 6 --liars 1 --awake 70 --rounds 3 --seed 3 --watch ada")
+    expect run.stdout.lines().map(line => line.trim()).filter(line => line.starts_with("Ada")) == [
+      "Ada: candidate 0 (1 of 2 voters), locked 0 (1 of 2 voters), decided 0 (1 of 2 voters). Caught: Fay.",
+      "Ada was on for 28 of 61 ticks, too few to grade.",
+      "Ada slept.",
+    ]
   })
 }

@@ -3,7 +3,7 @@ import ./audit { Breach, Conflict }
 import ./bookings { Booking, BookingLog, Member }
 import ./safety { Round }
 import ./scenario { Scenario }
-import ./timetable { delay_bound }
+import ./timetable { Grade, delay_bound, ticks_per_round }
 import ./village { Outcome }
 
 const first_names: List<Text> = [
@@ -40,6 +40,7 @@ fn presence_of(outcome: Outcome, member: Member) -> Presence {
 
 pub type Report {
   scenario: Scenario,
+  watched: Member?,
   longest: BookingLog = BookingLog.empty(),  // The longest log that anyone has decided.
   thin_rounds: Int = 0,  // Those in which at most half of the members could vote.
   broken_rounds: Int = 0,
@@ -47,7 +48,15 @@ pub type Report {
   pub readonly first_conflict: Size? = none,
 }
 
-pub fn Report.new(scenario: Scenario) -> Report { Report { scenario } }
+// It's none if the name to watch isn't an honest member's.
+pub fn Report.new(scenario: Scenario) -> Report? {
+  name = scenario.watch else return Report { scenario, watched: none }
+  for member in 0..scenario.honest() {
+    if name_of(member).equals_no_case_ascii(name) { return Report { scenario, watched: member } }
+  }
+
+  none
+}
 
 pub fn Report.heading(self) -> Text {
   initials = List.filled_by(@scenario.members, member => copy name_of(member)[..1]).join("")
@@ -56,7 +65,7 @@ pub fn Report.heading(self) -> Text {
     {Presence.all.map(it => "{it.symbol} {it.meaning}").join("   ")}
     Then come the honest votes, and the length of the log that listeners hold at each grade.
 
-    {row("round", initials, "honest", ["candidate", "locked", "decided"], "newly decided")}
+    {row("round", initials, "honest", Grade.all.map(grade => copy grade.name), "newly decided")}
     """
 }
 
@@ -73,6 +82,8 @@ pub fn Report.add(edit self, outcome: Outcome) -> List<Text> {
   var lines: List<Text> = [
     row("{outcome.number}", strip, "{round.honest_votes()}", grade_columns(round), news),
   ]
+
+  if @watched is some(member) { lines.push("       {view_of(outcome, member)}") }
 
   if 2 * (round.honest_votes() + round.liars()) <= round.seats.size { @thin_rounds += 1 }
   breaches = outcome.breaches()
@@ -102,16 +113,36 @@ fn Report.take_news(edit self, round: Round) -> List<Booking> {
 
 fn grade_columns(round: Round) -> List<Text> {
   standings = round.seats.filter(seat => seat.tally is not none).map(seat => seat.standing)
-  [
-    span(standings.map(standing => standing.candidate.size())),
-    span(standings.map(standing => standing.lock.size())),
-    span(standings.map(standing => standing.decided.size())),
-  ]
+  Grade.all.map(grade => span(standings.map(standing => standing.log_at(grade).size())))
 }
 
 fn span(sizes: [Size]) -> Text {
   (some(low), some(high)) = (sizes.min(), sizes.max()) else return "-"
   if low == high { "{low}" } else { "{low}-{high}" }
+}
+
+// The round as one member saw it: the length of each of its logs, and how many of the voters that
+// it had heard backed that log.
+fn view_of(outcome: Outcome, member: Member) -> Text {
+  name = name_of(member)
+  seat = outcome.round.seats[member]
+  ticks = outcome.ticks_awake[member]
+  if ticks == 0 { return "{name} slept." }
+  heard =
+    seat.tally else return "{name} was on for {ticks} of {ticks_per_round} ticks, too few to grade."
+
+  grades = Grade.all.map(grade => {
+    log = seat.standing.log_at(grade)
+    "{grade.name} {log.size()} ({heard.support(grade, log)} of {heard.turnout(grade)} voters)"
+  })
+
+  var caught = List<Text>()
+  for voter, ballot in heard.ballots {
+    if ballot?.caught_at is not none { caught.push(name_of(voter)) }
+  }
+
+  evidence = if caught.is_empty() { "" } else { " Caught: {caught.join(", ")}." }
+  "{name}: {grades.join(", ")}.{evidence}"
 }
 
 fn describe(booking: Booking) -> Text { "night {booking.night} for {name_of(booking.member)}" }

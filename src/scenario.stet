@@ -15,9 +15,10 @@ pub data Scenario {
   delay: Count = delay_bound,  // most ticks that a message takes; the protocol assumes 10
   storms: Percent = 0,  // percent of rounds in which half the village is slow to reach the rest
   seed: u64 = 1,  // the same seed gives the same run
+  watch: Text? = none,  // show how this honest member, such as Ada, graded each round
 } where liars < members, "at least one member must be honest"
 
-Scenario is cli.Cli
+Scenario is cli.Cli { watch as "--watch NAME" }
 
 // The honest members come first, so this is also the number of the first liar.
 pub fn Scenario.honest(self) -> Size { @members - @liars }

@@ -1,6 +1,7 @@
 // The three logs that a node carries from one round to the next, and through its sleep.
 import ./bookings { BookingLog }
 import ./tally { Tally }
+import ./timetable { Grade }
 
 pub type Standing {
   pub readonly candidate: BookingLog,  // The node builds its proposals on this.
@@ -12,6 +13,14 @@ pub type Standing {
 pub fn Standing.new() -> Standing {
   empty = BookingLog.empty()
   Standing { candidate: empty, lock: empty, decided: empty }
+}
+
+pub fn Standing.log_at(self, grade: Grade) -> BookingLog {
+  match grade {
+    :candidate => @candidate
+    :locked => @lock
+    :decided => @decided
+  }
 }
 
 // Where a node stands once it has listened through the whole round that `tally` is from.
