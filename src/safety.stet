@@ -101,3 +101,22 @@ pub proof fn decided_logs_never_conflict(run: [Round], a_round: Size, b_round: S
   stays_safe(run, b_round)
   decisions_grow(run, a_round, b_round)
 }
+
+// Whoever is awake can decide, however few they are. In a round that keeps the assumptions, every
+// listener decides a log that all the honest votes extend, unless it has already decided against
+// it.
+pub proof fn listeners_decide(previous: Round, round: Round, member: Size, log: BookingLog) {
+  require round.follows(previous), round.has_honest_share(), round.is_timely()
+  require member < round.seats.size, round.seats[member].tally is not none
+  require every seat in round.seats {
+    if seat.vote is some(vote) { vote.extends(log) }
+  }
+
+  require not log.conflicts_with(previous.seats[member].standing.decided)
+
+  claim round.seats[member].standing.decided.extends(log)
+
+  prove keeps_rules(previous.seats[member], round.seats[member])
+
+  if round.seats[member].tally is some(heard) { honest_votes_win(round, heard, :decided, log) }
+}
