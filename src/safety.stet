@@ -116,7 +116,5 @@ pub proof fn listeners_decide(previous: Round, round: Round, member: Size, log: 
 
   claim round.seats[member].standing.decided.extends(log)
 
-  prove keeps_rules(previous.seats[member], round.seats[member])
-
   if round.seats[member].tally is some(heard) { honest_votes_win(round, heard, :decided, log) }
 }

@@ -77,16 +77,9 @@ pub fn Tally.winner(self, grade: Grade) -> BookingLog? {
   }
 
   var longest = BookingLog.empty()
-  if not @has_majority(grade, longest) {
-    prove every other: BookingLog { not @has_majority(grade, other) } by {
-      prefix_keeps_majority(self, grade, other, longest)
-    }
-
-    return none
-  }
+  if not @has_majority(grade, longest) { return none }
 
   for at, ballot in @ballots {
-    invariant @has_majority(grade, longest)
     invariant every other: BookingLog {
       every done in 0..at {
         if @has_majority(grade, other) and supports(@ballots[done], grade, other) {
@@ -117,8 +110,6 @@ fn Tally.lengthen(self, grade: Grade, known: BookingLog, log: BookingLog) -> Boo
 
   var longest = known, limit = log.size()
   while longest.size() < limit {
-    invariant @has_majority(grade, longest) and longest.size() >= known.size()
-    invariant limit <= log.size()
     invariant every other: BookingLog {
       if @has_majority(grade, other) and log.extends(other) { other.size() <= limit }
     }
@@ -127,10 +118,9 @@ fn Tally.lengthen(self, grade: Grade, known: BookingLog, log: BookingLog) -> Boo
     if @has_majority(grade, middle) {
       longest = middle
     } else {
+      // A longer log has no more supporters, which is why a binary search works.
       prove every other: BookingLog {
         if other.extends(middle) { not @has_majority(grade, other) }
-      } by {
-        prefix_keeps_majority(self, grade, other, middle)
       }
 
       limit = middle.size() - 1

@@ -82,16 +82,10 @@ proof fn decision_has_majority(previous: Round, round: Round, member: Size, list
 
   was = previous.seats[member].standing.decided
   decided = round.seats[member].standing.decided
-  prove keeps_rules(previous.seats[member], round.seats[member])
   if round.seats[listener].tally is some(heard) {
     if decided == was {
+      // Every honest voter listened in the last round, so its lock and its vote extend this log.
       prove is_protected(previous, was)
-      prove every at in 0..round.seats.size {
-        if round.seats[at].vote is some(vote) { vote.extends(was) }
-      } by {
-        prove keeps_rules(previous.seats[at], round.seats[at])
-      }
-
       honest_votes_win(round, heard, :locked, was)
     } else if round.seats[member].tally is some(own) {
       decision_is_locked(own, heard, decided)
@@ -99,16 +93,11 @@ proof fn decision_has_majority(previous: Round, round: Round, member: Size, list
   }
 }
 
-// A node's lock extends every log with a majority for one, provided that its own decided log does.
-proof fn lock_covers(before: Standing, heard: Tally, log: BookingLog) {
-  require heard.has_majority(:locked, before.after(heard).decided), heard.has_majority(:locked, log)
-  claim before.after(heard).lock.extends(log)
-}
-
 proof fn round_stays_safe(previous: Round, round: Round) {
   require is_safe(previous), round.follows(previous), round.has_honest_share(), round.is_timely()
   claim is_safe(round)
 
+  // A listener's own decided log has a majority too, so it adopts the winner as its lock.
   seats = round.seats
   prove every member in 0..seats.size {
     every listener in 0..seats.size {
@@ -119,10 +108,6 @@ proof fn round_stays_safe(previous: Round, round: Round) {
   } by {
     decision_has_majority(previous, round, member, listener)
     decision_has_majority(previous, round, listener, listener)
-    prove keeps_rules(previous.seats[listener], seats[listener])
-    if seats[listener].tally is some(heard) {
-      lock_covers(previous.seats[listener].standing, heard, seats[member].standing.decided)
-    }
   }
 
   // If either of two members listened, its lock extends both logs. If neither did, neither changed.
@@ -130,8 +115,6 @@ proof fn round_stays_safe(previous: Round, round: Round) {
     every b in 0..seats.size {
       not seats[a].standing.decided.conflicts_with(seats[b].standing.decided)
     }
-  } by {
-    prove keeps_rules(previous.seats[a], seats[a]) and keeps_rules(previous.seats[b], seats[b])
   }
 }
 

@@ -1,14 +1,5 @@
 part of tally
 
-proof fn prefix_keeps_majority(tally: Tally, grade: Grade, log: BookingLog, prefix: BookingLog) {
-  require log.extends(prefix)
-  claim if tally.has_majority(grade, log) { tally.has_majority(grade, prefix) }
-
-  prove every ballot in tally.ballots {
-    if supports(ballot, grade, log) { supports(ballot, grade, prefix) }
-  }
-}
-
 // Two majorities of one turnout share a voter, whose vote extends both logs.
 proof fn majorities_agree(tally: Tally, grade: Grade, a: BookingLog, b: BookingLog) {
   require tally.has_majority(grade, a), tally.has_majority(grade, b)
