@@ -127,3 +127,10 @@ test "liars who outnumber the honest voters can split the village, in marked rou
   first = run.find_where(outcome => outcome.has_conflict()) else panic("expected a conflict")
   expect run[1..=first].any(outcome => outcome.breaches() == [:too_few_honest])
 }
+
+test "a village that got through broken rounds without a conflict carries on deciding" {
+  run = play(Scenario { members: 21, awake: 35, stay: 6 })
+  expect run[4..=15].all(outcome => outcome.breaches() == [:too_few_honest])
+  expect run[16..].all(outcome => outcome.breaches() == [] and not outcome.has_conflict())
+  expect run[20].most_decided() >= run[15].most_decided() + 5
+}
