@@ -17,3 +17,20 @@
 4. A booking that my computer has decided is never taken back, and no log gives a night away twice.
 5. Whoever is awake can decide. A majority of all members is never needed.
 6. Every round that broke an assumption is marked, and a conflict is never hidden.
+
+## Other rules
+- Round 0 is silent and isn't shown. Everyone listens through it, so even founders keep rule 3.
+- A node that misses a single tick has to listen through a complete round again. What arrives while
+  it sleeps is lost.
+- A caught voter still counts in the turnout, and is only shut out for that round.
+- A node keeps only the first proposal that it hears from each member in a round.
+- A node never locks or votes against its own decided log, even in a broken round. So nothing repairs
+  a conflict, and a split village may stop deciding for good.
+- A conflict can first appear some rounds after the broken round that caused it.
+- A late message marks the round in which it was sent, even if it was for a sleeper. Messages to and
+  from liars mark nothing.
+- The liars are the last members. They never sleep, and count against the honest share even when
+  they're silent. Their bookings are as valid as anyone's, if they're decided.
+- A round is "without a majority of all members" if its honest voters and all the liars together are
+  at most half of the members.
+- Each villager asks for one night at a time, and picks another once it's decided who has it.

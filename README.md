@@ -1,4 +1,73 @@
 # Deciding With Whoever Is Awake
 
-Village computers that sleep unpredictably extend one shared booking log. SPEC.md has the brief,
-and NOTES.md the rules.
+Village computers that sleep unpredictably extend one shared log of who has the hall on which night.
+No turnout is required: each node grades a proposal against the voters that it actually heard. This
+is the nodes' rules, and a command that simulates them with delays, sleepers and liars.
+
+## Running it
+`stet build` writes the program to tmp/main.
+
+    tmp/main                  # 26 members, 2 of them liars, each honest one on 40% of the time
+    tmp/main --watch Ada      # also show how one member counted each round
+    tmp/main --storms 50      # break the delay bound, and see the village split
+    tmp/main --liars 8 --awake 30 --rounds 40    # let the liars outnumber the honest voters
+    tmp/main --help
+
+Here is part of `tmp/main --members 6 --liars 1 --awake 70 --rounds 4 --seed 3`:
+
+    # voted   o on, but didn't vote   . asleep   ? liar   x liar caught voting twice
+    Then come the honest votes, and the length of the log that listeners hold at each grade.
+
+    round  ABCDEF  honest  candidate    locked   decided  newly decided
+        1  oooo#x       1          0         0         0
+           ^ BROKEN: 1 honest voter didn't outnumber 1 liar
+        2  ###o#?       4          1         1         1  night 85 for Eli
+        3  .####x       4          2         2         2  night 65 for Dot
+        4  ..###?       3          3         3         3  night 19 for Cy
+
+A *listener* is a node that was on for the whole round, and a range such as `18-19` means that
+listeners differ. The exit code is 1 if decided logs came to conflict, 2 for a wrong option, and
+otherwise 0. Messages carry whole logs and everyone echoes every vote, so 2,000 rounds take about a
+second and 12,000 most of a minute, and 20 rounds of 1,500 members take about 20 seconds.
+
+## The protocol
+It assumes that a message between honest nodes takes at most 10 ticks, and that in each round the
+honest voters outnumber the liars. A round that breaks either is marked BROKEN, and from then on
+agreement isn't guaranteed. Clocks agree, and signatures and the lottery are simulated.
+
+| Tick | What a node does |
+|-|-|
+| 0 | Proposes its candidate log, with its owner's booking added. |
+| 10 | Votes for the proposal with the best lottery ticket that extends its lock, or else for the lock. |
+| any | Echoes each voter's first vote, and a second one that differs, which catches that voter. |
+| 40 | Its **candidate** is the longest log with a majority, from the votes heard by tick 40. |
+| 50 | Its **lock** is the same, from the votes heard by tick 30. |
+| 60 | It **decides** the same way, from the votes heard by tick 20. |
+
+A majority is more than half of the voters heard so far, and a vote also backs its log's prefixes.
+The widening windows leave time for echoes, so what one listener decides, every listener locks. Only
+listeners keep their grades, and only they propose and vote in the next round.
+
+The rules are in src/node.stet, src/tally.stet and src/standing.stet, and the simulator starts at
+src/village.stet. NOTES.md has the choices made where SPEC.md is silent.
+
+## What's proved
+- **Decided logs never conflict,** for any number of members and rounds and whatever the liars send,
+  in a run where honest voters outnumber the liars, nodes keep the rules, and every honest vote and
+  every echo reaches each listener in time (src/safety.stet). That the nodes' echoes and the
+  simulated network really give such a run, when no round is marked, is only tested.
+- In a round of such a run, every listener decides a log that all the honest votes extend, however
+  low the turnout, unless that conflicts with what it has already decided.
+- Once a tally has two different votes from a voter, that voter supports nothing in the grades taken
+  from then on. That a node puts every vote it receives in its tally is only tested.
+- A node never votes unless it has been awake since the previous round began, and it only votes for
+  a log that extends its lock.
+- A node never takes back a decided booking, even in a broken round, and no log gives a night away
+  twice.
+- The audit finds a conflict in a round's record exactly when two decided logs differ at a position.
+
+## What's only tested
+The choice of a proposal, that the log keeps growing, the network, attendance, the liars, measuring
+and marking broken rounds, and the printed report. Generated villages are checked round by round
+against the proof's conditions, and the grading against a plain count. Indexes and arithmetic that
+the compiler doesn't prove safe are checked at run time.
