@@ -29,6 +29,7 @@ A *listener* is a node that was on for the whole round, and a range such as `18-
 listeners differ. The exit code is 1 if decided logs came to conflict, 2 for a wrong option, and
 otherwise 0. Messages carry whole logs and everyone echoes every vote, so 2,000 rounds take about a
 second and 12,000 most of a minute, and 20 rounds of 1,500 members take about 20 seconds.
+Memory grows with the square of the members (300 MB for 1,500), and there's no limit on their number.
 
 ## The protocol
 It assumes that a message between honest nodes takes at most 10 ticks, and that in each round the
