@@ -10,3 +10,10 @@ pub data Vote { round: Size, voter: Member, log: BookingLog }
 pub data Packet { proposal: Proposal? = none, vote: Vote? = none, echoes: List<Vote> = [] }
 
 pub fn Packet.is_empty(self) -> Bool { @proposal is none and @vote is none and @echoes.is_empty() }
+
+// A vote counts the same whether it comes first hand or as an echo.
+pub spec fn Packet.carries(self, vote: Vote) -> Bool { @vote == vote or @echoes.has(vote) }
+
+pub spec fn is_in(inbox: [Frozen<Packet>], vote: Vote) -> Bool {
+  any packet in inbox { packet.carries(vote) }
+}

@@ -1,14 +1,18 @@
 // The rules that an honest node follows. It knows nothing of the simulator, or of who else is
 // awake.
-import ./bookings { Booking, Member }
+import ./bookings { Booking, BookingLog, Member }
+import ./hearing { are_gains_echoed, counts_at, is_news, is_tallied }
 import ./lottery { Lottery }
-import ./messages { Packet, Proposal, Vote }
+import ./messages { Packet, Proposal, Vote, is_in }
 import ./standing { Standing }
-import ./tally { Tally }
-import ./timetable { Tick, last_tick, propose_tick, round_of, tick_of, ticks_per_round, vote_tick }
+import ./tally { Ballot, Tally, supports }
+import ./timetable {
+  Grade, Tick, first_voting_round, last_tick, propose_tick, round_of, tick_of, ticks_per_round,
+  vote_tick,
+}
 
-// Nobody can have listened through a round before round 0, so voting starts after it.
-pub const first_voting_round = 1
+// What a node was handed at one tick.
+pub spec data Mail { time: Size, inbox: List<Frozen<Packet>> }
 
 pub type Node {
   pub readonly member: Member,
@@ -22,8 +26,51 @@ pub type Node {
   pub readonly awake_since: Size = 0,
   pub readonly next_time: Size = 0,
   pub readonly times_awake: ProofOnly<List<Int>> = proof_only([]),
+  pub readonly mail: ProofOnly<List<Mail>> = proof_only([]),
 }
   claim every time in @awake_since..@next_time { @times_awake.has(time) }
+  claim @round == max(@next_time - 1, 0) / ticks_per_round
+  claim every mail in @mail { mail.time < @next_time }
+  claim every ballot in @tally.ballots {
+    is_dated_before(ballot, @next_time - @round * ticks_per_round)
+  }
+
+  // Its tally holds every vote that it has received in this round.
+  claim every mail in @mail {
+    every vote: Vote {
+      if round_of(mail.time) == @round and is_in(mail.inbox, vote) {
+        is_tallied(vote, mail.time, @tally.ballots)
+      }
+    }
+  }
+
+spec fn is_dated_before(ballot: Ballot?, tick: Int) -> Bool {
+  heard = ballot else return true
+  heard.heard_at <= (heard.caught_at else heard.heard_at) < tick
+}
+
+// The ballots that a tick at `now` starts from. Each round starts with blank ones.
+pub spec fn Node.ballots_before(self, now: Size) -> [Ballot?] {
+  if round_of(now) == @round { @tally.ballots } else { @tally.ballots.map(_ => none) }
+}
+
+// Whether a vote that counts in this round had reached the node by `tick`.
+pub spec fn Node.has_received(self, vote: Vote, tick: Tick) -> Bool {
+  any mail in @mail {
+    round_of(mail.time) == @round
+      and tick_of(mail.time) <= tick
+      and is_in(mail.inbox, vote)
+      and counts_at(vote, mail.time, @tally.ballots.size)
+  }
+}
+
+// A voter caught backing two proposals supports neither, nor any other, in each grade that a node
+// takes once both votes have reached it. They can come in any packets, together or apart.
+pub proof fn two_votes_support_nothing(node: Node, a: Vote, b: Vote, grade: Grade) {
+  require a.voter == b.voter, a.log != b.log
+  require node.has_received(a, grade.taken_at), node.has_received(b, grade.taken_at)
+  claim every log: BookingLog { not supports(node.tally.ballots[a.voter], grade, log) }
+}
 
 pub fn Node.new(member: Member, members: Size, lottery: Lottery) -> Node {
   Node { member, lottery, standing: Standing.new(), tally: Tally.new(members) }
@@ -61,9 +108,21 @@ pub fn Node.tick(edit self, now: Size, inbox: [Frozen<Packet>]) -> Packet {
     @standing == old @standing
   }
 
+  // Every vote that counts goes in its tally, however the inbox was packed.
+  claim @mail == old @mail + [Mail { time: now, inbox }]
+  claim every vote: Vote {
+    if is_in(inbox, vote) { is_tallied(vote, now, @tally.ballots) }
+  }
+
+  // It echoes all that its tally gained. It echoes only news, and makes up no vote.
+  spec before = (old self).ballots_before(now)
+  claim are_gains_echoed(before, @tally.ballots, now, result.echoes)
+  claim every echo in result.echoes { is_in(inbox, echo) and is_news(echo, now, before) }
+
   @note_time(now)
   tick = tick_of(now)
-  var outbox = Packet { echoes: @read(inbox, tick) }
+  var outbox = Packet { echoes: @read(inbox, now) }
+  @mail = proof_only(@mail + [Mail { time: now, inbox }])
   if tick == propose_tick and @may_take_part() { outbox.proposal = @propose() }
   if tick == vote_tick and @may_take_part() { outbox.vote = @vote() }
   if tick == last_tick and @is_awake_since_round(@round) { @close_round() }
@@ -71,6 +130,8 @@ pub fn Node.tick(edit self, now: Size, inbox: [Frozen<Packet>]) -> Packet {
 }
 
 fn Node.note_time(edit self, now: Size) {
+  proved require now >= @next_time
+
   if now != @next_time { @awake_since = now }
   @next_time = now + 1
   @times_awake = proof_only(@times_awake + [now])
@@ -88,13 +149,38 @@ fn Node.is_awake_since_round(self, round: Int) -> Bool { @awake_since <= round *
 fn Node.may_take_part(self) -> Bool { @is_awake_since_round(@round - 1) }
 
 // Returns the votes that were news, which have to be echoed.
-fn Node.read(edit self, inbox: [Frozen<Packet>], tick: Tick) -> List<Vote> {
+fn Node.read(edit self, inbox: [Frozen<Packet>], now: Size) -> List<Vote> {
+  proved require @next_time == now + 1
+  spec before = old @tally.ballots
+  claim every vote: Vote {
+    if is_in(inbox, vote) { is_tallied(vote, now, @tally.ballots) }
+  }
+
+  claim are_gains_echoed(before, @tally.ballots, now, result)
+  claim every echo in result { is_in(inbox, echo) and is_news(echo, now, before) }
+
   var news = List<Vote>()
-  for packet in inbox {
+  for at, packet in inbox {
+    invariant every vote: Vote {
+      if is_in(inbox[..at], vote) { is_tallied(vote, now, @tally.ballots) }
+    }
+
+    invariant are_gains_echoed(before, @tally.ballots, now, news)
+    invariant every echo in news { is_in(inbox, echo) and is_news(echo, now, before) }
+
     if packet.proposal is some(proposal) { @consider(proposal) }
-    if packet.vote is some(vote) and @hear(vote, tick) { news.push(vote) }
-    for vote in packet.echoes {
-      if @hear(vote, tick) { news.push(vote) }
+    if packet.vote is some(vote) and @hear(vote, now) { news.push(vote) }
+    for done, vote in packet.echoes {
+      invariant every seen: Vote {
+        if is_in(inbox[..at], seen) or packet.vote == seen or packet.echoes[..done].has(seen) {
+          is_tallied(seen, now, @tally.ballots)
+        }
+      }
+
+      invariant are_gains_echoed(before, @tally.ballots, now, news)
+      invariant every echo in news { is_in(inbox, echo) and is_news(echo, now, before) }
+
+      if @hear(vote, now) { news.push(vote) }
     }
   }
 
@@ -109,8 +195,10 @@ fn Node.consider(edit self, proposal: Proposal) {
   }
 }
 
-fn Node.hear(edit self, vote: Vote, tick: Tick) -> Bool {
-  @is_current(vote.round, vote.voter) and @tally.hear(vote.voter, vote.log, tick)
+fn Node.hear(edit self, vote: Vote, now: Size) -> Bool {
+  proved require @next_time == now + 1
+
+  @is_current(vote.round, vote.voter) and @tally.hear(vote.voter, vote.log, tick_of(now))
 }
 
 fn Node.is_current(self, round: Size, sender: Member) -> Bool {

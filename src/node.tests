@@ -67,6 +67,27 @@ test "a vote is echoed once, and so is the evidence against its voter" {
   expect node.deliver(at(1, 14), Packet { vote: vote_for("c", 1, 3) }).is_empty()
 }
 
+test "a packet's echoes count even if it also holds a proposal and a vote" {
+  var node = new_node()
+  own = vote_for("a", 1, 2)
+  echoes: List<Vote> = [vote_for("b", 1, 2), vote_for("a", 1, 3)]
+  packet = Packet { ..proposal_of("a", 1, 2), vote: own, echoes }
+  expect node.deliver(at(1, 12), packet).echoes == [own] + echoes
+  expect node.tally.turnout(:decided) == 2 and node.tally.support(:decided, log_of("")) == 1
+}
+
+test "a node echoes at the ticks when it proposes, votes and closes the round" {
+  var node = new_node()
+  vote = vote_for("a", 1, 3)
+  expect node.deliver(at(1, each(0, 10, 60)), Packet { vote }).echoes == [vote]
+}
+
+test "a waking node echoes while it listens" {
+  var node = new_node()
+  vote = vote_for("a", 3, 2)
+  expect node.tick(at(3, 10), [Frozen.of(Packet { vote })]) == Packet { echoes: [vote] }
+}
+
 test "votes from other rounds, from strangers and in round 0 are ignored" {
   (now, round, voter) = each((at(2, 12), 1, 3), (at(2, 12), 3, 3), (at(2, 12), 2, 5), (12, 0, 3))
   var node = new_node()

@@ -45,6 +45,12 @@ pub fn is_caught_by(ballot: Ballot?, tick: Int) -> Bool {
   ballot is some(heard) and heard.caught_at is some(caught_at) and caught_at <= tick
 }
 
+// Whether a vote for `log` had been taken into account by `tick`: either it's the voter's first, or
+// the voter had been caught.
+pub spec fn accounts_for(ballot: Ballot?, log: BookingLog, tick: Int) -> Bool {
+  is_heard_by(ballot, tick) and (ballot?.log == log or is_caught_by(ballot, tick))
+}
+
 // A vote for a log is also a vote for each of its prefixes.
 pub fn supports(ballot: Ballot?, grade: Grade, log: BookingLog) -> Bool {
   // A voter caught backing two proposals supports neither, nor any other.

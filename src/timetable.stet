@@ -8,6 +8,9 @@ pub const vote_tick = propose_tick + delay_bound
 pub const last_tick = vote_tick + 5 * delay_bound
 pub const ticks_per_round = last_tick + 1
 
+// Nobody can have listened through a round before round 0, so voting starts after it.
+pub const first_voting_round = 1
+
 // A position within a round.
 pub type Tick = Int where 0 <= it <= last_tick
 
