@@ -49,6 +49,17 @@ test "a conflict is shown once, and the exit code is 1" with scenarios {
   })
 }
 
+test "a round that broke both assumptions is marked for both" with scenarios {
+  marks = """
+           ^ BROKEN: 2 honest voters didn't outnumber 2 liars
+           ^ BROKEN: a message took 11 ticks, and the bound is 10
+
+    """
+  with_tool(() => {
+    expect run_command("--members 4 --awake 100 --delay 11 --rounds 1").stdout.contains(marks)
+  })
+}
+
 test "a round that nobody heard has no grades" with scenarios {
   with_tool(() => {
     run = run_command("--members 3 --liars 1 --awake 0 --rounds 1")

@@ -76,6 +76,23 @@ fn row(round: Str, members: Str, honest: Str, grades: [Text], news: Str) -> Text
 
 // Takes the rounds in order, and returns each one's lines.
 pub fn Report.add(edit self, outcome: Outcome) -> List<Text> {
+  // Each assumption that the round broke has its own line, and the round is counted.
+  spec is_broken = not outcome.round.has_honest_share() or outcome.slowest_delay > delay_bound
+  claim if not outcome.round.has_honest_share() { result.has(mark(:too_few_honest, outcome)) }
+  claim if outcome.slowest_delay > delay_bound { result.has(mark(:late_message, outcome)) }
+  claim @broken_rounds == old @broken_rounds + if is_broken { 1 } else { 0 }
+  claim @first_broken
+    == if is_broken { old @first_broken else outcome.number } else { old @first_broken }
+
+  // The first round with a conflict is shown and remembered, and no other is.
+  spec is_split = not outcome.round.agrees_with(outcome.round)
+  claim @first_conflict
+    == if is_split { old @first_conflict else outcome.number } else { old @first_conflict }
+  claim if is_split and old @first_conflict is none {
+    audit.find_conflict(outcome.round) is some(found)
+      and result.has(mark_conflict(found, outcome.round))
+  }
+
   round = outcome.round
   strip = List.filled_by(round.seats.size, member => presence_of(outcome, member).symbol).join("")
   news = @take_news(round).map(booking => describe(booking)).join(", ")
@@ -87,7 +104,12 @@ pub fn Report.add(edit self, outcome: Outcome) -> List<Text> {
 
   if 2 * (round.honest_votes() + round.liars()) <= round.seats.size { @thin_rounds += 1 }
   breaches = outcome.breaches()
-  for breach in breaches { lines.push("       ^ BROKEN: {explain(breach, outcome)}") }
+  for at, breach in breaches {
+    invariant every done in breaches[..at] { lines.has(mark(done, outcome)) }
+
+    lines.push(mark(breach, outcome))
+  }
+
   if not breaches.is_empty() {
     @broken_rounds += 1
     @first_broken = @first_broken else outcome.number
@@ -96,7 +118,7 @@ pub fn Report.add(edit self, outcome: Outcome) -> List<Text> {
   // Decided logs only grow, so a conflict never goes away, and is only shown once.
   if @first_conflict is none and audit.find_conflict(round) is some(conflict) {
     @first_conflict = outcome.number
-    lines.push("       ^ CONFLICT: {explain_conflict(conflict, round)}")
+    lines.push(mark_conflict(conflict, round))
   }
 
   lines
@@ -147,21 +169,24 @@ fn view_of(outcome: Outcome, member: Member) -> Text {
 
 fn describe(booking: Booking) -> Text { "night {booking.night} for {name_of(booking.member)}" }
 
-fn explain(breach: Breach, outcome: Outcome) -> Text {
-  match breach {
+fn mark(breach: Breach, outcome: Outcome) -> Text {
+  reason = match breach {
     :too_few_honest => {
       voters = outcome.round.honest_votes().with_noun("honest voter", "honest voters")
       "{voters} didn't outnumber {outcome.round.liars().with_noun("liar", "liars")}"
     }
     :late_message => "a message took {outcome.slowest_delay} ticks, and the bound is {delay_bound}"
   }
+
+  "       ^ BROKEN: {reason}"
 }
 
-fn explain_conflict(conflict: Conflict, round: Round) -> Text {
+fn mark_conflict(conflict: Conflict, round: Round) -> Text {
   first = round.seats[conflict.first].standing.decided
   second = round.seats[conflict.second].standing.decided
   at = first.shared_size(second)
-  "as booking {at + 1}, {name_of(conflict.first)} decided {describe(first.bookings[at])}, and "
+  "       ^ CONFLICT: as booking {at + 1}, "
+    + "{name_of(conflict.first)} decided {describe(first.bookings[at])}, and "
     + "{name_of(conflict.second)} decided {describe(second.bookings[at])}"
 }
 

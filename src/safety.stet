@@ -85,6 +85,13 @@ fn keeps_rules(before: Seat, seat: Seat) -> Bool {
   votes_safely and seat.standing == standing
 }
 
+// No log that was held as decided in one round conflicts with any in the other.
+pub spec fn Round.agrees_with(self, other: Round) -> Bool {
+  every a in @seats {
+    every b in other.seats { not a.standing.decided.conflicts_with(b.standing.decided) }
+  }
+}
+
 // No two logs conflict, whoever decided them and in whichever rounds. That holds for any number of
 // members and rounds, however they sleep and whatever the liars send.
 pub proof fn decided_logs_never_conflict(run: [Round], a_round: Size, b_round: Size) {
