@@ -35,6 +35,10 @@ pub type Node {
     is_dated_before(ballot, @next_time - @round * ticks_per_round)
   }
 
+  claim if @round < first_voting_round {
+    every ballot in @tally.ballots { ballot is none }
+  }
+
   // Its tally holds every vote that it has received in this round.
   claim every mail in @mail {
     every vote: Vote {

@@ -68,13 +68,13 @@ fn is_echoed(ballot: Ballot?, source: Ballot?) -> Bool {
     and (caught_at + delay_bound > last_tick or is_caught_by(ballot, caught_at + delay_bound))
 }
 
-// Every member kept the rules that `Node.tick` claims.
+// Every member kept the rules. `Computer.seat` claims that of a real node.
 pub fn Round.follows(self, previous: Round) -> Bool {
   @seats.size == previous.seats.size
     and every member in 0..@seats.size { keeps_rules(previous.seats[member], @seats[member]) }
 }
 
-fn keeps_rules(before: Seat, seat: Seat) -> Bool {
+pub fn keeps_rules(before: Seat, seat: Seat) -> Bool {
   votes_safely = if seat.vote is some(log) {
     before.tally is not none and log.extends(before.standing.lock)
   } else {
