@@ -1,3 +1,7 @@
+import ./bookings { Booking, BookingLog }
+import ./messages { Packet, Proposal, Vote }
+import ./network { Delivery }
+
 // Every round of a run, starting with round 0.
 fn play(scenario: Scenario) -> List<Outcome> {
   var village = Village.new(scenario)
@@ -51,8 +55,7 @@ test "a seed repeats its run, and another seed doesn't" {
 
 // Checks that a real run is one that the proof in safety.stet is about, and that it ends as the
 // proof says. Returns how many rounds came before the first that was marked.
-fn check_run(scenario: Scenario) -> Int {
-  run = play(scenario)
+fn check_run(run: [Outcome]) -> Int {
   expect run[0].most_decided() == 0
   var sound_rounds = 0
   for number in 1..run.size {
@@ -93,21 +96,30 @@ test "any village keeps the rules, and agrees until a round is marked" (
 ) {
   members = 1 + 2 * others + liars
   storms = if is_stormy { 25 } else { 0 }
-  _ = check_run(Scenario { members, liars, rounds: 8, awake, stay: 1 + stay, delay, storms, seed })
+  _ = check_run(play(Scenario {
+    members,
+    liars,
+    rounds: 8,
+    awake,
+    stay: 1 + stay,
+    delay,
+    storms,
+    seed,
+  }))
 }
 
 test "liars who are outnumbered by just one never split the village" {
   liars = each(1, 2, 3)
   for seed in 0..10 {
     scenario = Scenario { members: 2 * liars + 1, liars, awake: 100, rounds: 60, seed: u64(seed) }
-    expect check_run(scenario) == 60
+    expect check_run(play(scenario)) == 60
   }
 }
 
 test "liars never split a village that comes and goes" {
   var sound_rounds = 0
   for seed in 0..20 {
-    sound_rounds += check_run(Scenario { members: 14, awake: 65, stay: 2, seed: u64(seed) })
+    sound_rounds += check_run(play(Scenario { members: 14, awake: 65, stay: 2, seed: u64(seed) }))
   }
 
   expect sound_rounds >= 300
@@ -133,4 +145,113 @@ test "a village that got through broken rounds without a conflict carries on dec
   expect run[4..=15].all(outcome => outcome.breaches() == [:too_few_honest])
   expect run[16..].all(outcome => outcome.breaches() == [] and not outcome.has_conflict())
   expect run[20].most_decided() >= run[15].most_decided() + 5
+}
+
+// Liars who follow no script. On top of the gang's trick, they send packets with any mix of a
+// proposal, a vote and echoes, for this round or those around it, at any tick and to any node.
+// They sign as any liar or as a stranger, and pass on the honest votes that have been cast.
+data Mischief {
+  scenario: Scenario,
+  rng: Rng,
+  logs: List<BookingLog> = [],
+  overheard: List<Vote> = [],
+}
+
+fn Mischief.draw_log(edit self) -> BookingLog {
+  var log = @rng.choice(@logs) else BookingLog.empty()
+  if @rng.chance(0.2) { log = log.prefix(Size(@rng.between(0, log.size()))) }
+  if @rng.chance(0.3) {
+    log.book(Booking { member: @scenario.honest(), night: Size(1000 + @rng.below(3)) })
+  }
+
+  log
+}
+
+fn Mischief.draw_vote(edit self, round: Size) -> Vote {
+  Vote {
+    round: if @rng.chance(0.7) { round } else { Size(max(round + @rng.between(-2, 2), 0)) },
+    voter: Size(@rng.between(@scenario.honest(), @scenario.members)),
+    log: @draw_log(),
+  }
+}
+
+fn Mischief.draw_packet(edit self, round: Size) -> Packet {
+  var packet = Packet {}
+  if @rng.chance(0.5) {
+    drawn = @draw_vote(round)
+    packet.proposal = Proposal { round: drawn.round, proposer: drawn.voter, log: drawn.log }
+  }
+
+  if @rng.chance(0.5) { packet.vote = @draw_vote(round) }
+  while @rng.chance(0.3) { packet.echoes.push(@draw_vote(round)) }
+  while @rng.chance(0.3) and @rng.choice(@overheard) is some(vote) { packet.echoes.push(vote) }
+  packet
+}
+
+// Posts a few packets for each liar, which arrive from tick `first` to tick `last`.
+fn Mischief.send(edit self, edit village: Village, first: Int, last: Int) {
+  round = village.next_round
+  for _ in 0..@rng.below(3 * @scenario.liars + 1) {
+    delivery = Delivery {
+      to: Size(@rng.below(@scenario.honest())),
+      packet: Frozen.of(@draw_packet(round)),
+    }
+
+    tick = if @rng.chance(0.5) {
+      @rng.between(first, last)
+    } else {
+      @rng.between(first, last).round_up(10)
+    }
+
+    village.network.deliver_at(round * 61 + tick, delivery)
+  }
+}
+
+fn Mischief.play_round(edit self, edit village: Village) -> Outcome {
+  @send(edit village, 0, 10)
+
+  // What's sent after tick 10 can't change the honest votes, so a rehearsal shows what they'll be.
+  var rehearsal = copy village
+  for voter, seat in rehearsal.play_round().round.seats {
+    log = seat.vote else continue
+    @logs.push(log)
+    @overheard.push(Vote { round: village.next_round, voter, log })
+  }
+
+  @logs = @logs.last_items(2 * @scenario.honest())
+  @overheard = @overheard.last_items(2 * @scenario.honest())
+  @send(edit village, 11, 60)
+  village.play_round()
+}
+
+fn play_with_mischief(scenario: Scenario) -> List<Outcome> {
+  var village = Village.new(scenario)
+  var mischief = Mischief { scenario, rng: random.new(scenario.seed) }
+  List.filled_by(scenario.rounds + 1, _ => mischief.play_round(edit village))
+}
+
+test "any village agrees until a round is marked, whatever its liars send" (
+  others: Few,
+  liars: Few,
+  asleep: Few,
+  delay: Delay,
+  seed: u64,
+) {
+  members = 1 + others + 2 * liars
+  scenario = Scenario { members, liars, rounds: 8, awake: 100 - 15 * asleep, delay, seed }
+  _ = check_run(play_with_mischief(scenario))
+}
+
+test "unscripted liars who are outnumbered by just one neither split the village nor stop it" {
+  liars = each(1, 2, 3)
+  for seed in 0..5 {
+    scenario = Scenario { members: 2 * liars + 1, liars, awake: 100, rounds: 60, seed: u64(seed) }
+    run = play_with_mischief(scenario)
+    expect check_run(run) == 60 and run[60].most_decided() >= 30
+
+    // They got through: some were heard, and some caught, before any honest vote could arrive.
+    ballots = run.flat_map(outcome => outcome.round.seats[0].tally?.ballots else [])
+    expect ballots.any(ballot => (ballot?.heard_at else 11) < 11)
+    expect ballots.any(ballot => (ballot?.caught_at else 21) <= 20)
+  }
 }
