@@ -17,7 +17,7 @@ pub type Trick =
   | rewrite    // Propose and vote for a log that drops the latest bookings.
 
 pub type Liars {
-  scenario: Scenario,
+  pub readonly scenario: Scenario,
   rng: Rng,
   pub readonly trick: Trick = :silence,
   latest: BookingLog = BookingLog.empty(),  // The last honest proposal.
@@ -40,6 +40,9 @@ pub fn Liars.overhear(edit self, packet: Packet) {
 
 // Call this after the honest nodes have had their turn, so that the liars know what those sent.
 pub fn Liars.tick(edit self, now: Size, edit network: Network) {
+  proved require network.next_time == now + 1 and network.scenario == @scenario
+  claim network.adds_no_forgery_to(old network)
+
   if @scenario.liars == 0 or @trick is :silence { return }
   if tick_of(now) == propose_tick { @propose(now, edit network) }
   if tick_of(now) == vote_tick { @vote(now, edit network) }
@@ -48,10 +51,17 @@ pub fn Liars.tick(edit self, now: Size, edit network: Network) {
 // Each liar shows two proposals. If it has the best ticket, that splits the honest vote, and the
 // liars' own votes can then tip a grade one way for some nodes and the other way for the rest.
 fn Liars.propose(edit self, now: Size, edit network: Network) {
+  proved require network.next_time == now + 1 and network.scenario == @scenario
+  claim network.adds_no_forgery_to(old network)
+
   base = if @trick is :rewrite { @rewound() } else { @latest }
   for proposer in @scenario.honest()..@scenario.members {
+    invariant network.adds_no_forgery_to(old network)
+
     faces = [@with_booking(base, proposer), @with_booking(base, proposer)]
     for to in 0..@scenario.honest() {
+      invariant network.adds_no_forgery_to(old network)
+
       proposal = Proposal { round: round_of(now), proposer, log: faces[@rng.below(2)] }
       network.deliver_at(now + 1, Delivery { to, packet: Frozen.of(Packet { proposal }) })
     }
@@ -59,25 +69,32 @@ fn Liars.propose(edit self, now: Size, edit network: Network) {
 }
 
 fn Liars.vote(edit self, now: Size, edit network: Network) {
+  proved require network.next_time == now + 1 and network.scenario == @scenario
+  claim network.adds_no_forgery_to(old network)
+
   everyone = @scenario.honest()
   fork = @with_booking(@rewound(), everyone)
   favorite = @rng.choice(@honest_votes) else @latest
   rival = @honest_votes.first_where(log => log != favorite) else fork
   victim = Size(@rng.below(everyone))
   for voter in everyone..@scenario.members {
+    invariant network.adds_no_forgery_to(old network)
+
     mouth = Mouth { now, voter }
     match @trick {
       :silence => {}
       :two_faces => for to in 0..everyone {
+        invariant network.adds_no_forgery_to(old network)
+
         log = if @rng.chance(0.5) { favorite } else { rival }
         mouth.tell(edit network, to, log, @draw_arrival())
       }
       :whisper => mouth.tell(edit network, victim, favorite, @draw_arrival())
       :turncoat => {
-        for to in 0..everyone { mouth.tell(edit network, to, favorite, vote_tick + 1) }
+        mouth.tell_all(edit network, favorite)
         mouth.tell(edit network, victim, rival, @draw_arrival())
       }
-      :rewrite => for to in 0..everyone { mouth.tell(edit network, to, fork, vote_tick + 1) }
+      :rewrite => mouth.tell_all(edit network, fork)
     }
   }
 }
@@ -86,8 +103,23 @@ fn Liars.vote(edit self, now: Size, edit network: Network) {
 data Mouth { now: Size, voter: Member }
 
 fn Mouth.tell(self, edit network: Network, to: Member, log: BookingLog, arrival: Tick) {
+  proved require network.next_time == @now + 1 and arrival > vote_tick
+  proved require @voter >= network.scenario.honest()
+  claim network.adds_no_forgery_to(old network)
+
   packet = Packet { vote: Vote { round: round_of(@now), voter: @voter, log } }
   network.deliver_at(@now - vote_tick + arrival, Delivery { to, packet: Frozen.of(packet) })
+}
+
+fn Mouth.tell_all(self, edit network: Network, log: BookingLog) {
+  proved require network.next_time == @now + 1 and @voter >= network.scenario.honest()
+  claim network.adds_no_forgery_to(old network)
+
+  for to in 0..network.scenario.honest() {
+    invariant network.adds_no_forgery_to(old network)
+
+    @tell(edit network, to, log, vote_tick + 1)
+  }
 }
 
 // Half of these fall right on a grade's deadline, where echoes have the least time.

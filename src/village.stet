@@ -37,6 +37,8 @@ pub type Village {
   }
   claim every at in 1..@history.size { @history[at].round.follows(@history[at - 1].round) }
 
+  claim @network.scenario == @scenario and @liars.scenario == @scenario
+  claim @network.next_time == @next_round * ticks_per_round
   claim @history.size == @next_round and @computers.size == @scenario.honest()
   claim every computer in @computers {
     computer.round == @next_round and computer.node.next_time <= computer.start()
@@ -80,6 +82,7 @@ pub fn Village.play_round(edit self) -> Outcome {
 
   spec before = @computers
   for now in number * ticks_per_round..@next_round * ticks_per_round {
+    invariant @network.next_time == now and @network.scenario == @scenario
     invariant @computers.size == before.size and every member, computer in @computers {
       computer.round == number
         and computer.node.next_time <= now
@@ -88,6 +91,7 @@ pub fn Village.play_round(edit self) -> Outcome {
 
     @attendance.tick()
     for member, inbox in @network.arrivals(now) {
+      invariant @network.next_time == now + 1 and @network.scenario == @scenario
       invariant @computers.size == before.size and every other, computer in @computers {
         computer.round == number
           and computer.node.next_time <= now + (if other < member { 1 } else { 0 })
