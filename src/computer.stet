@@ -64,8 +64,16 @@ pub fn Computer.seat(self) -> Seat {
   }
 }
 
+// This is `ended`, with a fresh record for the next round.
+pub spec fn Computer.is_next_after(self, ended: Computer) -> Bool {
+  identical(@node, ended.node)
+    and @last_seat == ended.seat()
+    and @round == ended.round + 1
+    and @vote is none
+}
+
 pub fn Computer.end_round(edit self) {
-  claim @last_seat == (old self).seat()
+  claim @is_next_after(old self)
 
   @last_seat = proof_only(@seat())
   @round += 1

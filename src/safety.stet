@@ -46,7 +46,7 @@ fn has_honest_votes(heard: Tally, seats: [Seat]) -> Bool {
   }
 }
 
-fn is_faithful(ballot: Ballot?, vote: BookingLog?) -> Bool {
+pub fn is_faithful(ballot: Ballot?, vote: BookingLog?) -> Bool {
   heard = ballot else return vote is none
   vote == heard.log and heard.heard_at <= vote_tick + delay_bound and heard.caught_at is none
 }
@@ -58,7 +58,7 @@ fn has_echoes(heard: Tally, source: Tally) -> Bool {
 }
 
 // What one listener knew of a voter, another knew one delay later, unless the round was over.
-fn is_echoed(ballot: Ballot?, source: Ballot?) -> Bool {
+pub fn is_echoed(ballot: Ballot?, source: Ballot?) -> Bool {
   first = source else return true
   due = first.heard_at + delay_bound
   has_vote = due > last_tick

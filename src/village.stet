@@ -1,15 +1,21 @@
 // The simulator. It runs the nodes over the network, a round at a time, and records what they did.
+part proofs/village
+
 import random { Rng }
 import ./attendance { Attendance }
 import ./audit { Breach }
+import ./bookings { BookingLog, Member }
 import ./computer { Computer }
+import ./hearing { is_tallied }
 import ./liars { Liars, Trick }
 import ./lottery { Lottery }
+import ./messages { Packet, Vote, is_in }
 import ./network { Network }
 import ./nights { draw_free_night }
-import ./safety { Round, Seat }
+import ./safety { Round, Seat, is_echoed, is_faithful }
 import ./scenario { Scenario }
-import ./timetable { ticks_per_round }
+import ./tally { Ballot, accounts_for }
+import ./timetable { Tick, delay_bound, last_tick, round_of, ticks_per_round, vote_tick }
 
 pub data Outcome {
   number: Size,
@@ -37,12 +43,16 @@ pub type Village {
   }
   claim every at in 1..@history.size { @history[at].round.follows(@history[at - 1].round) }
 
+  // In a round with no late message, every vote and echo reached every listener in time.
+  claim every outcome in @history {
+    if outcome.number >= 1 and outcome.slowest_delay <= delay_bound { outcome.round.is_timely() }
+  }
+  claim every at, outcome in @history { outcome.number == at }
+
+  claim are_in_step(@computers, @next_round, @network)
   claim @network.scenario == @scenario and @liars.scenario == @scenario
   claim @network.next_time == @next_round * ticks_per_round
-  claim @history.size == @next_round and @computers.size == @scenario.honest()
-  claim every computer in @computers {
-    computer.round == @next_round and computer.node.next_time <= computer.start()
-  }
+  claim @history.size == @next_round
   claim if @history.last() is some(last) {
     last.round.seats.size == @scenario.members and every member, seat in last.round.seats {
       seat
@@ -82,59 +92,134 @@ pub fn Village.play_round(edit self) -> Outcome {
 
   spec before = @computers
   for now in number * ticks_per_round..@next_round * ticks_per_round {
-    invariant @network.next_time == now and @network.scenario == @scenario
-    invariant @computers.size == before.size and every member, computer in @computers {
-      computer.round == number
-        and computer.node.next_time <= now
-        and computer.last_seat == before[member].last_seat
-    }
+    invariant @network.next_time == now
+      and @network.scenario == @scenario
+      and @liars.scenario == @scenario
+    invariant are_in_step(@computers, number, @network) and are_waiting(@computers, before, now)
 
     @attendance.tick()
-    for member, inbox in @network.arrivals(now) {
-      invariant @network.next_time == now + 1 and @network.scenario == @scenario
-      invariant @computers.size == before.size and every other, computer in @computers {
-        computer.round == number
-          and computer.node.next_time <= now + (if other < member { 1 } else { 0 })
-          and computer.last_seat == before[other].last_seat
-      }
-
-      if not @attendance.is_awake[member] { continue }
-      packet = @computers[member].tick(now, inbox)
-      @liars.overhear(packet)
-      if not packet.is_empty() { @network.broadcast(now, member, packet) }
-    }
-
-    @liars.tick(now, edit @network)
+    play_tick(now, @attendance.is_awake, edit @computers, edit @liars, edit @network)
   }
 
   outcome = Outcome {
     number,
-    round: record(@computers, @scenario.liars),
+    round: record(@computers, @scenario),
     ticks_awake: @computers.map(computer => computer.ticks_awake),
     slowest_delay: @network.slowest,
     trick: @liars.trick,
   }
 
-  spec played = @computers
-  for member, edit computer in @computers {
-    invariant @computers.size == played.size and identical(@computers[member..], played[member..])
-    invariant every done in 0..member {
-      @computers[done].round == number + 1
-        and @computers[done].last_seat == played[done].seat()
-        and @computers[done].node.next_time <= @computers[done].start()
-    }
-
-    computer.end_round()
+  prove if number >= 1 and @network.slowest <= delay_bound { outcome.round.is_timely() } by {
+    round_is_timely(@computers, number, @network, outcome.round)
   }
 
+  end_round(edit @computers)
   @history = proof_only(@history + [outcome])
   outcome
 }
 
-fn record(computers: [Computer], liars: Size) -> Round {
+fn play_tick(
+  now: Size,
+  is_awake: [Bool],
+  edit computers: List<Computer>,
+  edit liars: Liars,
+  edit network: Network,
+) {
+  spec round = round_of(now)
+  proved require network.next_time == now and liars.scenario == network.scenario
+  proved require are_in_step(computers, round, network)
+  claim network.next_time == now + 1 and network.scenario == old network.scenario
+  claim are_in_step(computers, round, network) and are_waiting(computers, old computers, now + 1)
+
+  inboxes = network.arrivals(now)
+  spec at_start = network
+  for member, inbox in inboxes {
+    invariant network.adds_to(at_start) and are_in_step(computers, round, network)
+    invariant are_waiting(computers, old computers, now + 1)
+      and identical(computers[member..], (old computers)[member..])
+
+    if not is_awake[member] { continue }
+    spec earlier = network
+    spec were = computers
+    prove every vote: Vote { is_in(inbox, vote) == network.brings(member, now, vote) }
+    take_turn(now, member, inbox, edit computers[member], edit liars, edit network)
+    prove every other in 0..computers.size {
+      if other != member { is_in_step(computers[other], other, round, network) }
+    } by {
+      stays_in_step(were[other], other, round, earlier, network)
+    }
+
+    prove has_no_forgery(network, computers, round)
+  }
+
+  spec before_lies = network
+  liars.tick(now, edit network)
+  prove every member in 0..computers.size {
+    is_in_step(computers[member], member, round, network)
+  } by {
+    stays_in_step(computers[member], member, round, before_lies, network)
+  }
+}
+
+fn take_turn(
+  now: Size,
+  member: Member,
+  inbox: [Frozen<Packet>],
+  edit computer: Computer,
+  edit liars: Liars,
+  edit network: Network,
+) {
+  spec round = round_of(now)
+  proved require network.next_time == now + 1 and computer.node.next_time <= now
+  proved require is_in_step(computer, member, round, network)
+  proved require every vote: Vote { is_in(inbox, vote) == network.brings(member, now, vote) }
+  claim is_in_step(computer, member, round, network) and network.adds_to(old network)
+  claim computer.last_seat == old computer.last_seat
+  claim old computer.vote is none or computer.vote == old computer.vote
+  claim every vote: Vote {
+    if network.has_carried(vote) and not (old network).has_carried(vote) {
+      vote.voter == member and vote.round == round and computer.vote == vote.log
+    }
+  }
+
+  packet = computer.tick(now, inbox)
+  spec sent = packet
+  prove has_heard_all(computer, network)
+  liars.overhear(packet)
+  if not packet.is_empty() { network.broadcast(now, member, packet) }
+  prove every vote: Vote {
+    if sent.carries(vote) { network.spreads(vote, now) }
+  }
+
+  proof stays_in_step(old computer, member, round, old network, network)
+  prove has_heard_all(computer, network)
+  prove every voter, ballot in computer.node.tally.ballots {
+    is_passed_on(ballot, voter, round, network)
+  }
+
+  prove has_told_all(computer, network)
+}
+
+fn record(computers: [Computer], scenario: Scenario) -> Round {
+  proved require computers.size == scenario.honest()
+  claim is_record_of(result, computers, scenario.members)
+
   var seats = computers.map(computer => computer.seat())
-  seats.grow_by(liars, Seat { is_liar: true })
+  seats.grow_by(scenario.liars, Seat { is_liar: true })
   Round { seats }
+}
+
+fn end_round(edit computers: List<Computer>) {
+  claim computers.size == old computers.size
+    and every member, computer in computers { computer.is_next_after((old computers)[member]) }
+
+  for member, edit computer in computers {
+    invariant computers.size == old computers.size
+      and identical(computers[member..], (old computers)[member..])
+    invariant every done in 0..member { computers[done].is_next_after((old computers)[done]) }
+
+    computer.end_round()
+  }
 }
 
 // Each villager wants one night at a time, which looks free on their own computer.
