@@ -77,7 +77,7 @@ fn row(round: Str, members: Str, honest: Str, grades: [Text], news: Str) -> Text
 // Takes the rounds in order, and returns each one's lines.
 pub fn Report.add(edit self, outcome: Outcome) -> List<Text> {
   // Each assumption that the round broke has its own line, and the round is counted.
-  spec is_broken = not outcome.round.has_honest_share() or outcome.slowest_delay > delay_bound
+  spec is_broken = not outcome.keeps_assumptions()
   claim if not outcome.round.has_honest_share() { result.has(mark(:too_few_honest, outcome)) }
   claim if outcome.slowest_delay > delay_bound { result.has(mark(:late_message, outcome)) }
   claim @broken_rounds == old @broken_rounds + if is_broken { 1 } else { 0 }

@@ -25,7 +25,15 @@ pub data Outcome {
   trick: Trick,
 }
 
-pub fn Outcome.breaches(self) -> List<Breach> { audit.breaches(@round, @slowest_delay) }
+pub spec fn Outcome.keeps_assumptions(self) -> Bool {
+  @round.has_honest_share() and @slowest_delay <= delay_bound
+}
+
+pub fn Outcome.breaches(self) -> List<Breach> {
+  claim result.is_empty() == @keeps_assumptions()
+
+  audit.breaches(@round, @slowest_delay)
+}
 
 pub type Village {
   scenario: Scenario,
@@ -63,6 +71,35 @@ pub type Village {
         }
     }
   }
+
+// No two decided logs conflict until a round is marked, in any village that the simulator can run.
+pub proof fn agrees_until_marked(village: Village, earlier: Size, later: Size) {
+  require earlier <= later < village.history.size
+  require every at in 1..=later { village.history[at].keeps_assumptions() }
+  claim village.history[earlier].round.agrees_with(village.history[later].round)
+
+  safety.decided_logs_never_conflict(village.history[..=later].map(it => it.round), earlier, later)
+}
+
+// In any unmarked round, even after marked ones, each listener decides a log that all the honest
+// votes extend, unless it has already decided against it. No turnout is needed.
+pub proof fn decides_when_unmarked(village: Village, at: Size, member: Member, log: BookingLog) {
+  require 1 <= at < village.history.size, village.history[at].keeps_assumptions()
+
+  spec previous = village.history[at - 1].round
+  spec round = village.history[at].round
+
+  require member < round.seats.size, round.seats[member].tally is not none
+  require every seat in round.seats {
+    if seat.vote is some(vote) { vote.extends(log) }
+  }
+
+  require not log.conflicts_with(previous.seats[member].standing.decided)
+
+  claim round.seats[member].standing.decided.extends(log)
+
+  safety.listeners_decide(previous, round, member, log)
+}
 
 pub fn Village.new(scenario: Scenario) -> Village {
   var rng = random.new(scenario.seed)
