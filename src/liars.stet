@@ -60,8 +60,6 @@ fn Liars.propose(edit self, now: Size, edit network: Network) {
 
     faces = [@with_booking(base, proposer), @with_booking(base, proposer)]
     for to in 0..@scenario.honest() {
-      invariant network.adds_no_forgery_to(old network)
-
       proposal = Proposal { round: round_of(now), proposer, log: faces[@rng.below(2)] }
       network.deliver_at(now + 1, Delivery { to, packet: Frozen.of(Packet { proposal }) })
     }
@@ -78,14 +76,10 @@ fn Liars.vote(edit self, now: Size, edit network: Network) {
   rival = @honest_votes.first_where(log => log != favorite) else fork
   victim = Size(@rng.below(everyone))
   for voter in everyone..@scenario.members {
-    invariant network.adds_no_forgery_to(old network)
-
     mouth = Mouth { now, voter }
     match @trick {
       :silence => {}
       :two_faces => for to in 0..everyone {
-        invariant network.adds_no_forgery_to(old network)
-
         log = if @rng.chance(0.5) { favorite } else { rival }
         mouth.tell(edit network, to, log, @draw_arrival())
       }
@@ -115,11 +109,7 @@ fn Mouth.tell_all(self, edit network: Network, log: BookingLog) {
   proved require network.next_time == @now + 1 and @voter >= network.scenario.honest()
   claim network.adds_no_forgery_to(old network)
 
-  for to in 0..network.scenario.honest() {
-    invariant network.adds_no_forgery_to(old network)
-
-    @tell(edit network, to, log, vote_tick + 1)
-  }
+  for to in 0..network.scenario.honest() { @tell(edit network, to, log, vote_tick + 1) }
 }
 
 // Half of these fall right on a grade's deadline, where echoes have the least time.

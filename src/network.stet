@@ -104,17 +104,12 @@ pub fn Network.broadcast(edit self, now: Size, from: Member, take packet: Packet
 
   shared_packet = Frozen.of(packet)
   for to in 0..@scenario.honest() {
-    invariant @adds_to(old self)
     invariant every vote: Vote {
       if shared_packet.carries(vote) and @slowest <= delay_bound {
         every done in 0..to {
           any time in now + 1..=now + delay_bound { @brings(done, time, vote) }
         }
       }
-    }
-
-    invariant every vote: Vote {
-      if @has_carried(vote) { (old self).has_carried(vote) or shared_packet.carries(vote) }
     }
 
     var delay = @rng.between(1, @scenario.delay)

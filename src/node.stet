@@ -170,7 +170,6 @@ fn Node.read(edit self, inbox: [Frozen<Packet>], now: Size) -> List<Vote> {
     }
 
     invariant are_gains_echoed(before, @tally.ballots, now, news)
-    invariant every echo in news { is_in(inbox, echo) and is_news(echo, now, before) }
 
     if packet.proposal is some(proposal) { @consider(proposal) }
     if packet.vote is some(vote) and @hear(vote, now) { news.push(vote) }

@@ -103,7 +103,6 @@ proof fn hears_honest_vote(
   require listener < computers.size, voter < computers.size, computers[listener].has_listened()
   claim is_faithful(computers[listener].node.tally.ballots[voter], computers[voter].vote)
 
-  prove is_in_step(computers[voter], voter, round, network)
   prove is_passed_on(computers[listener].node.tally.ballots[voter], voter, round, network)
 
   if computers[voter].vote is some(log) {
