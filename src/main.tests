@@ -60,6 +60,26 @@ test "a round that broke both assumptions is marked for both" with scenarios {
   })
 }
 
+test "every line of a crowded round is printed" with scenarios {
+  rounds = """
+        1  ###???       3          1         1         1  night 47 for Ada
+           Ada: candidate 1 (2 of 2 voters), locked 1 (2 of 2 voters), decided 1 (2 of 2 voters).
+           ^ BROKEN: 3 honest voters didn't outnumber 3 liars
+           ^ BROKEN: a message took 65 ticks, and the bound is 10
+           ^ CONFLICT: as booking 1, Ada decided night 47 for Ada, and Cy decided night 46 for Cy
+        2  ###??x       3        1-2         1         1
+           Ada: candidate 2 (3 of 4 voters), locked 1 (2 of 4 voters), decided 1 (1 of 6 voters).
+           ^ BROKEN: 3 honest voters didn't outnumber 3 liars
+           ^ BROKEN: a message took 48 ticks, and the bound is 10
+
+    """
+  with_tool(() => {
+    options = "--members 6 --liars 3 --awake 100 --storms 100 --rounds 2 --seed 5 --watch Ada"
+    run = run_command(options)
+    expect run.exit_code == 1 and run.stdout.contains(rounds)
+  })
+}
+
 test "a round that nobody heard has no grades" with scenarios {
   with_tool(() => {
     run = run_command("--members 3 --liars 1 --awake 0 --rounds 1")

@@ -1,6 +1,8 @@
 import ./helpers { log_of, tally_of }
 
 fn standing_of(decided: Str, lock: Str, candidate: Str) -> Standing {
+  require log_of(candidate).extends(log_of(lock)), log_of(lock).extends(log_of(decided))
+
   Standing { candidate: log_of(candidate), lock: log_of(lock), decided: log_of(decided) }
 }
 
