@@ -53,22 +53,38 @@ The rules are in src/node.stet, src/tally.stet and src/standing.stet, and the si
 src/village.stet. NOTES.md has the choices made where SPEC.md is silent.
 
 ## What's proved
-- **Decided logs never conflict,** for any number of members and rounds and whatever the liars send,
-  in a run where honest voters outnumber the liars, nodes keep the rules, and every honest vote and
-  every echo reaches each listener in time (src/safety.stet). That the nodes' echoes and the
-  simulated network really give such a run, when no round is marked, is only tested.
-- In a round of such a run, every listener decides a log that all the honest votes extend, however
-  low the turnout, unless that conflicts with what it has already decided.
-- Once a tally has two different votes from a voter, that voter supports nothing in the grades taken
-  from then on. That a node puts every vote it receives in its tally is only tested.
+These hold for any number of members and rounds, any pattern of sleep and any delays.
+
+- **Decided logs never conflict until a round is marked.** That's proved of the real nodes on the
+  simulated network (`agrees_until_marked` in src/village.stet). It has three parts: nodes keep the
+  rules (src/computer.stet), votes and echoes reach every listener in time unless a late message
+  marks the round (src/proofs/village.stet), and such a run agrees (src/safety.stet). All that it
+  needs of the liars is that they forge no honest vote, which is proved of the simulated ones.
+- In an unmarked round, every listener decides a log that all the honest votes extend, however low
+  the turnout, unless that conflicts with what it has already decided. That the votes go to a longer
+  log, so that something new is decided, is only tested.
+- A node tallies every vote that it receives from a member for the current round of voting, first
+  hand or as an echo. It echoes each one that changes its tally, and makes up none.
+- Once two different votes from a voter have reached a node, that voter supports nothing in the
+  grades that the node takes from then on in that round.
 - A node never votes unless it has been awake since the previous round began, and it only votes for
   a log that extends its lock.
 - A node never takes back a decided booking, even in a broken round, and no log gives a night away
   twice.
-- The audit finds a conflict in a round's record exactly when two decided logs differ at a position.
+- The report has a line for each assumption that a round broke, and counts just those rounds. It has
+  a line for the first round in which two decided logs differ at a position, and remembers that
+  round. The wording of those lines, printing them and the exit code are only tested.
+
+The proofs stop at the simulator's edge: clocks agree, and a signature is just a rule that the liars
+keep. They cover the calls that return. Indexes and arithmetic that the compiler doesn't prove safe
+are checked at run time, and a run can use up its memory.
 
 ## What's only tested
-The choice of a proposal, that the log keeps growing, the network, attendance, the liars, measuring
-and marking broken rounds, and the printed report. Generated villages are checked round by round
-against the proof's conditions, and the grading against a plain count. Indexes and arithmetic that
-the compiler doesn't prove safe are checked at run time.
+- The choice of a proposal, the lottery, and that the log keeps growing.
+- That computers sleep, and messages are delayed, as the options ask. So it's only tested that a
+  calm network leaves its rounds unmarked.
+- That each of the liars' five tricks sends what it should.
+- The rest of the report: attendance, the grades, the news, `--watch` and the summary.
+
+Beside the proofs, generated villages are checked round by round, against the gang and against liars
+who send any mix of messages at any tick, and the grading is checked against a plain count.

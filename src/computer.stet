@@ -24,6 +24,7 @@ pub type Computer {
     @last_seat.tally is not none
   }
 
+  // These add up to `keeps_rules`.
   claim if @vote is some(log) {
     @node.next_time > @start() + vote_tick
       and @last_seat.tally is not none

@@ -57,6 +57,7 @@ pub type Village {
   }
   claim every at, outcome in @history { outcome.number == at }
 
+  // What the next round needs in order to keep those claims.
   claim are_in_step(@computers, @next_round, @network)
   claim @network.scenario == @scenario and @liars.scenario == @scenario
   claim @network.next_time == @next_round * ticks_per_round
@@ -155,6 +156,7 @@ pub fn Village.play_round(edit self) -> Outcome {
   outcome
 }
 
+// Each computer that is on reads its mail and speaks, and then the liars have their turn.
 fn play_tick(
   now: Size,
   is_awake: [Bool],
@@ -204,6 +206,8 @@ fn take_turn(
   claim is_in_step(computer, member, round, network) and network.adds_to(old network)
   claim computer.last_seat == old computer.last_seat
   claim old computer.vote is none or computer.vote == old computer.vote
+
+  // Its echoes were all on the network already, so the only new vote is its own.
   claim every vote: Vote {
     if network.has_carried(vote) and not (old network).has_carried(vote) {
       vote.voter == member and vote.round == round and computer.vote == vote.log

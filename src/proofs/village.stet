@@ -1,3 +1,5 @@
+// Why a round with no late message is timely. A node sends everyone all that it tallies, a listener
+// tallies all that it's sent, and nothing that's sent is forged.
 part of village
 
 // What holds of each computer all through a round.
@@ -192,7 +194,7 @@ spec fn is_record_of(round: Round, computers: [Computer], members: Size) -> Bool
   }
 }
 
-// The same computers, in the same round, none of which has run at `now` yet.
+// The same computers, with the same last seats, none of which has run at `now` yet.
 spec fn are_waiting(computers: [Computer], earlier: [Computer], now: Int) -> Bool {
   computers.size == earlier.size and every member, computer in computers {
     computer.last_seat == earlier[member].last_seat and computer.node.next_time <= now
