@@ -112,3 +112,10 @@ test "--watch shows a member's own count, or why it has none" with scenarios {
     ]
   })
 }
+
+test "--storms 100 leaves no round calm, even in a village of two" with scenarios {
+  with_tool(() => {
+    run = run_command("--members 2 --liars 0 --awake 100 --storms 100 --rounds 20")
+    expect run.stdout.contains("Rounds that broke an assumption: 20, starting with round 1.")
+  })
+}
