@@ -32,3 +32,39 @@ test "a storm makes the far side late, and the network says by how much" (seed: 
   network.start_round()
   expect network.slowest == 0
 }
+
+type Honest = Int where 2 <= it <= 30
+
+test "in a village of any size, a storm cuts off half of the honest members" (
+  honest: Honest,
+  seed: u64,
+) {
+  var network = Network.new(Scenario { members: honest + 2, liars: 2, storms: 100 }, seed)
+  late = arrival_times(edit network).count(time => time > 10)
+  expect (2 * late - honest).abs() <= 1
+}
+
+test "in a village of any size, storms come in the share of the rounds that was asked for" {
+  members = each(2, 3, 4, 9)
+  (storms, low, high) = each((0, 0, 0), (30, 260, 340), (100, 1000, 1000))
+  var network = Network.new(Scenario { members, liars: 0, storms }, 1), stormy = 0
+  for round in 0..1000 {
+    network.start_round()
+    network.broadcast(round * 61, 0, Packet {})
+    if network.slowest > 10 { stormy += 1 }
+  }
+
+  expect low <= stormy <= high
+}
+
+test "a storm can cut a member off from any other" {
+  var is_parted = [false; 6]
+  for seed in 0..20 {
+    var network = Network.new(Scenario { members: 6, liars: 0, storms: 100 }, u64(seed))
+    for member, time in arrival_times(edit network) {
+      if time > 10 { is_parted[member] = true }
+    }
+  }
+
+  expect is_parted == [false, true, true, true, true, true]
+}
