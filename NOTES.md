@@ -29,6 +29,8 @@
 - A conflict can first appear some rounds after the broken round that caused it.
 - A late message marks the round in which it was sent, even if it was for a sleeper. Messages to and
   from liars mark nothing.
+- A storm parts the honest members into two halves, drawn afresh each time, and adds 10 to 61 ticks
+  to what's sent between them. With just one honest member, it holds nothing up.
 - The liars are the last members. They never sleep, and count against the honest share even when
   they're silent. Their bookings are as valid as anyone's, if they're decided.
 - A round is "without a majority of all members" if its honest voters and all the liars together are

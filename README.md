@@ -9,7 +9,7 @@ is the nodes' rules, and a command that simulates them with delays, sleepers and
 
     tmp/main                  # 26 members, 2 of them liars, each honest one on 40% of the time
     tmp/main --watch Ada      # also show how one member counted each round
-    tmp/main --storms 50      # break the delay bound, and see the village split
+    tmp/main --storms 100     # break the delay bound, and see the village split
     tmp/main --liars 8 --awake 30 --rounds 40    # let the liars outnumber the honest voters
     tmp/main --help
 

@@ -31,20 +31,20 @@ test "a run shows attendance, grades, decisions and the rounds that broke an ass
 
 test "a conflict is shown once, and the exit code is 1" with scenarios {
   ending = """
-        2  ####       4          2         2         2  night 22 for Ben
-           ^ BROKEN: a message took 63 ticks, and the bound is 10
-           ^ CONFLICT: as booking 2, Ada decided night 22 for Ben, and Cy decided night 59 for Cy
-        3  ####       4          2         2         2
-           ^ BROKEN: a message took 33 ticks, and the bound is 10
+        2  ####       4          1         1         1  night 90 for Ada
+           ^ BROKEN: a message took 65 ticks, and the bound is 10
+           ^ CONFLICT: as booking 1, Ada decided night 90 for Ada, and Ben decided night 79 for Ben
+        3  ####       4          2         2       1-2  night 79 for Ben, night 14 for Ben
+           ^ BROKEN: a message took 53 ticks, and the bound is 10
 
     The longest decided log has 2 bookings after 3 rounds.
     Rounds without a majority of all members: 0.
-    Rounds that broke an assumption: 2, starting with round 2.
+    Rounds that broke an assumption: 3, starting with round 1.
     Decided logs have been in CONFLICT since round 2.
 
     """
   with_tool(() => {
-    run = run_command("--members 4 --liars 0 --awake 100 --storms 100 --rounds 3 --seed 2")
+    run = run_command("--members 4 --liars 0 --awake 100 --storms 100 --rounds 3 --seed 7")
     expect run.exit_code == 1 and run.stdout.ends_with(ending)
   })
 }
@@ -65,12 +65,12 @@ test "every line of a crowded round is printed" with scenarios {
         1  ###???       3          1         1         1  night 47 for Ada
            Ada: candidate 1 (2 of 2 voters), locked 1 (2 of 2 voters), decided 1 (2 of 2 voters).
            ^ BROKEN: 3 honest voters didn't outnumber 3 liars
-           ^ BROKEN: a message took 65 ticks, and the bound is 10
-           ^ CONFLICT: as booking 1, Ada decided night 47 for Ada, and Cy decided night 46 for Cy
-        2  ###??x       3        1-2         1         1
-           Ada: candidate 2 (3 of 4 voters), locked 1 (2 of 4 voters), decided 1 (1 of 6 voters).
+           ^ BROKEN: a message took 68 ticks, and the bound is 10
+           ^ CONFLICT: as booking 1, Ada decided night 47 for Ada, and Ben decided night 71 for Ben
+        2  ###??x       3        2-3       1-3       1-3  night 46 for Cy, night 57 for Dot
+           Ada: candidate 3 (4 of 5 voters), locked 3 (4 of 6 voters), decided 1 (3 of 6 voters).
            ^ BROKEN: 3 honest voters didn't outnumber 3 liars
-           ^ BROKEN: a message took 48 ticks, and the bound is 10
+           ^ BROKEN: a message took 38 ticks, and the bound is 10
 
     """
   with_tool(() => {

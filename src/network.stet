@@ -9,7 +9,7 @@ pub data Delivery { to: Member, packet: Frozen<Packet> }
 
 pub spec data Posting { time: Int, delivery: Delivery }
 
-// A storm splits the village in two, and holds up what's sent from one side to the other.
+// A storm splits the honest members in half, and holds up what's sent from one side to the other.
 data Storm { is_upstream: List<Bool>, extra_delay: Size }
 
 pub type Network {
@@ -83,7 +83,8 @@ pub fn Network.start_round(edit self) {
   @slowest = 0
   @storm = none
   if @rng.below(100) < @scenario.storms {
-    is_upstream = List.filled_by(@scenario.honest(), _ => @rng.chance(0.5))
+    var is_upstream = List.filled_by(@scenario.honest(), member => member % 2 == 0)
+    @rng.shuffle(edit is_upstream)
     @storm = Storm { is_upstream, extra_delay: Size(@rng.between(delay_bound, ticks_per_round)) }
   }
 }
