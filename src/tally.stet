@@ -114,6 +114,9 @@ fn Tally.lengthen(self, grade: Grade, known: BookingLog, log: BookingLog) -> Boo
     if @has_majority(grade, other) and log.extends(other) { other.size() <= result.size() }
   }
 
+  // How often it counts the votes depends on the bookings in dispute, and not on those before them.
+  claim Tally.has_majority.calls.size <= 2 * max(log.size() - result.size(), 0) + 1
+
   var longest = known, limit = log.size()
   while longest.size() < limit {
     invariant every other: BookingLog {
