@@ -27,9 +27,12 @@ Here is part of `tmp/main --members 6 --liars 1 --awake 70 --rounds 4 --seed 3`:
 
 A *listener* is a node that was on for the whole round, and a range such as `18-19` means that
 listeners differ. The exit code is 1 if decided logs came to conflict, 2 for a wrong option, and
-otherwise 0. Messages carry whole logs and everyone echoes every vote, so 2,000 rounds take about a
-second and 12,000 most of a minute, and 20 rounds of 1,500 members take about 20 seconds.
-Memory grows with the square of the members (300 MB for 1,500), and there's no limit on their number.
+otherwise 0, unless output is lost (101) or memory runs out (102).
+
+Messages carry whole logs, so a round takes longer as the log grows: 2,000 rounds take under a
+second, and 12,000 take 10 to 30 seconds. Everyone echoes every vote, so 20 rounds of 1,500 members
+take about 20 seconds. Memory grows with the square of the members (300 MB for 1,500, and 3 GB for
+10,000), and there's no limit on their number.
 
 ## The protocol
 It assumes that a message between honest nodes takes at most 10 ticks, and that in each round the

@@ -41,6 +41,11 @@ pub fn BookingLog.extends(self, prefix: BookingLog) -> Bool {
     == (prefix.size() <= @size()
       and every at in 0..prefix.size() { @bookings[at] == prefix.bookings[at] })
 
+  // Rivals share a long history and differ at the end, so look there first.
+  if prefix.bookings.last() is some(last) and @bookings.get(prefix.size() - 1) != last {
+    return false
+  }
+
   @bookings.starts_with(prefix.bookings)
 }
 

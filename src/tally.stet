@@ -123,16 +123,22 @@ fn Tally.lengthen(self, grade: Grade, known: BookingLog, log: BookingLog) -> Boo
       if @has_majority(grade, other) and log.extends(other) { other.size() <= limit }
     }
 
-    middle = log.prefix((longest.size() + limit + 1) / 2)
-    if @has_majority(grade, middle) {
-      longest = middle
+    invariant Tally.has_majority.calls.size <= log.size() - limit
+      or Tally.has_majority.calls.size + limit - longest.size() <= 2 * (log.size() - limit) + 1
+
+    // Voters seldom dispute more than the last few bookings. So it tries the whole log, then steps
+    // back twice as far each time, and only halves the range once that's the shorter step.
+    ruled_out = log.size() - limit
+    trial = log.prefix(max(limit - ruled_out, (longest.size() + limit + 1) / 2))
+    if @has_majority(grade, trial) {
+      longest = trial
     } else {
       // A longer log has no more supporters, which is why a binary search works.
       prove every other: BookingLog {
-        if other.extends(middle) { not @has_majority(grade, other) }
+        if other.extends(trial) { not @has_majority(grade, other) }
       }
 
-      limit = middle.size() - 1
+      limit = trial.size() - 1
     }
   }
 
