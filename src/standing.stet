@@ -31,6 +31,10 @@ pub fn Standing.after(self, tally: Tally) -> Standing {
   // Nothing is decided without a majority of the voters heard.
   claim result.decided == @decided or tally.has_majority(:decided, result.decided)
 
+  // Nor does the lock or the candidate go past the grade above it without one.
+  claim result.lock == result.decided or tally.has_majority(:locked, result.lock)
+  claim result.candidate == result.lock or tally.has_majority(:candidate, result.candidate)
+
   decided = adopt(tally.winner(:decided), @decided)
   lock = adopt(tally.winner(:locked), decided)
   Standing { candidate: adopt(tally.winner(:candidate), lock), lock, decided }
