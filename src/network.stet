@@ -99,6 +99,13 @@ pub fn Network.broadcast(edit self, now: Size, from: Member, take packet: Packet
     if (old packet).carries(vote) { @spreads(vote, now) }
   }
 
+  // That goes for any packet, even one that holds only a proposal.
+  claim @posted.size == old @posted.size + @scenario.honest()
+  claim every to, posting in @posted[old @posted.size..] {
+    posting.delivery == Delivery { to, packet: Frozen.of(old packet) }
+      and now < posting.time <= now + @slowest
+  }
+
   claim every vote: Vote {
     if @has_carried(vote) { (old self).has_carried(vote) or (old packet).carries(vote) }
   }
