@@ -5,9 +5,24 @@
   nodes that vote must outnumber all the liars. Sleepers and listeners count for neither side.
 - **Does catching a voter undo a grade that was already taken?** Here it doesn't. Each grade is
   taken at its own tick, and leaves out the voters caught by then. Undoing a lock would be unsafe,
-  since a neighbor who hadn't yet heard the evidence may have decided on it.
+  since a neighbor who hadn't yet heard the evidence may have decided on it. So a node can hold a
+  lock that a caught voter supported, as Ada does in round 6 of
+  `--members 5 --liars 2 --awake 100 --watch Ada`.
 - **Is an echo "taking part"?** Here it isn't. A waking node neither proposes nor votes, but it
   echoes while it listens, since the grades that it takes are only safe if others hear what it heard.
+- **Should a village survive a round in which nobody votes?** Here that round is marked, and those
+  who wake next may start again from an old log. So sleep alone can split a village, with no liar and
+  no late message, as in `--liars 0 --awake 20 --seed 7`. Pausing until the last listeners are back
+  would be safer, but then not everyone who's awake could decide.
+- **Should a split village recover?** Here it doesn't, since no decision is taken back, and it can go
+  on splitting in unmarked rounds. `--rounds 12000` splits in round 2406, and its longest log gains
+  just 6 bookings after round 4000. Recovery would need a rule for whose bookings are lost.
+- **Who may book what?** Here a node votes for any proposal that extends its lock. A liar with the
+  best ticket could book a whole year at once, or book in an honest member's name, though the
+  simulated ones don't. Signed bookings and a limit for each proposal would stop that.
+- **Should the size of a run be limited?** Here it isn't, so a large --members can use up the
+  machine's memory. So can a --delay far over the bound, since every packet is kept until it arrives:
+  `--delay 1000000000 --rounds 10000` takes 700 MB.
 
 ## Rules that must always hold
 1. While delays stay within the bound and honest voters outnumber the liars, no two villagers ever
@@ -35,4 +50,6 @@
   they're silent. Their bookings are as valid as anyone's, if they're decided.
 - A round is "without a majority of all members" if its honest voters and all the liars together are
   at most half of the members.
+- "Newly decided" follows the longest decided log. After a conflict, it leaves out what a shorter
+  fork decides until that overtakes, and then lists all the bookings in which the two differ.
 - Each villager asks for one night at a time, and picks another once it's decided who has it.

@@ -31,8 +31,8 @@ otherwise 0, unless output is lost (101) or memory runs out (102).
 
 Messages carry whole logs, so a round takes longer as the log grows: 2,000 rounds take under a
 second, and 12,000 take 10 to 30 seconds. Everyone echoes every vote, so 20 rounds of 1,500 members
-take about 20 seconds. Memory grows with the square of the members (300 MB for 1,500, and 3 GB for
-10,000), and there's no limit on their number.
+take about 20 seconds. Memory grows with the square of the members (300 MB for 1,500, and over 3 GB
+for 10,000), and there's no limit on their number.
 
 ## The protocol
 It assumes that a message between honest nodes takes at most 10 ticks, and that in each round the
@@ -63,13 +63,13 @@ These hold for any number of members and rounds, any pattern of sleep and any de
   rules (src/computer.stet), votes and echoes reach every listener in time unless a late message
   marks the round (src/proofs/village.stet), and such a run agrees (src/safety.stet). All that it
   needs of the liars is that they forge no honest vote, which is proved of the simulated ones.
-- In an unmarked round, every listener decides a log that all the honest votes extend, however low
-  the turnout, unless that conflicts with what it has already decided. That the votes go to a longer
-  log, so that something new is decided, is only tested.
+- If all the honest votes of an unmarked round start with the same bookings, every listener decides
+  those, however low the turnout, unless it has already decided against them. That the votes go to a
+  longer log, so that something new is decided, is only tested.
 - A node tallies every vote that it receives from a member for the current round of voting, first
   hand or as an echo. It echoes each one that changes its tally, and makes up none.
 - Once two different votes from a voter have reached a node, that voter supports nothing in the
-  grades that the node takes from then on in that round.
+  grades that the node takes from then on in that round. A grade that was taken before stands.
 - A node never votes unless it has been awake since the previous round began, and it only votes for
   a log that extends its lock.
 - A node never takes back a decided booking, even in a broken round, and no log gives a night away
@@ -83,11 +83,13 @@ keep. They cover the calls that return. Indexes and arithmetic that the compiler
 are checked at run time, and a run can use up its memory.
 
 ## What's only tested
-- The choice of a proposal, the lottery, and that the log keeps growing.
+- That nodes propose and read proposals, their choice among them, the lottery, and that the log
+  keeps growing.
 - That computers sleep, and messages are delayed, as the options ask. So it's only tested that a
   calm network leaves its rounds unmarked.
 - That each of the liars' five tricks sends what it should.
 - The rest of the report: attendance, the grades, the news, `--watch` and the summary.
+- How long a run takes.
 
 Beside the proofs, generated villages are checked round by round, against the gang and against liars
 who send any mix of messages at any tick, and the grading is checked against a plain count.
