@@ -119,10 +119,12 @@ fn Tally.lengthen(self, grade: Grade, known: BookingLog, log: BookingLog) -> Boo
 
   var longest = known, limit = log.size()
   while longest.size() < limit {
+    // No prefix that's longer than `limit` has a majority.
     invariant every other: BookingLog {
       if @has_majority(grade, other) and log.extends(other) { other.size() <= limit }
     }
 
+    // Each miss rules out a booking, and the first hit leaves no more open than were ruled out.
     invariant Tally.has_majority.calls.size <= log.size() - limit
       or Tally.has_majority.calls.size + limit - longest.size() <= 2 * (log.size() - limit) + 1
 
