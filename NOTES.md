@@ -1,28 +1,9 @@
 # Notes
 
 ## Open questions about the spec
-- **What is the required honest share?** The spec doesn't say. Here, in every round, the honest
-  nodes that vote must outnumber all the liars. Sleepers and listeners count for neither side.
-- **Does catching a voter undo a grade that was already taken?** Here it doesn't. Each grade is
-  taken at its own tick, and leaves out the voters caught by then. Undoing a lock would be unsafe,
-  since a neighbor who hadn't yet heard the evidence may have decided on it. So a node can hold a
-  lock that a caught voter supported, as Ada does in round 6 of
-  `--members 5 --liars 2 --awake 100 --watch Ada`.
-- **Is an echo "taking part"?** Here it isn't. A waking node neither proposes nor votes, but it
-  echoes while it listens, since the grades that it takes are only safe if others hear what it heard.
-- **Should a village survive a round in which nobody votes?** Here that round is marked, and those
-  who wake next may start again from an old log. So sleep alone can split a village, with no liar and
-  no late message, as in `--liars 0 --awake 20 --seed 7`. Pausing until the last listeners are back
-  would be safer, but then not everyone who's awake could decide.
-- **Should a split village recover?** Here it doesn't, since no decision is taken back, and it can go
-  on splitting in unmarked rounds. `--rounds 12000` splits in round 2406, and its longest log gains
-  just 6 bookings after round 4000. Recovery would need a rule for whose bookings are lost.
-- **Who may book what?** Here a node votes for any proposal that extends its lock. A liar with the
-  best ticket could book a whole year at once, or book in an honest member's name, though the
-  simulated ones don't. Signed bookings and a limit for each proposal would stop that.
-- **Should the size of a run be limited?** Here it isn't, so a large --members can use up the
-  machine's memory. So can a --delay far over the bound, since every packet is kept until it arrives:
-  `--delay 1000000000 --rounds 10000` takes 700 MB.
+- **Should the gang keep up with an idle village?** The plan's liars act as they always have, so they
+  build on the last honest proposal. While no honest member wants a night, that goes stale, and the
+  gang seldom adds more than one booking. So a quiet plan tries the protocol less hard than a busy one.
 
 ## Rules that must always hold
 1. While delays stay within the bound and honest voters outnumber the liars, no two villagers ever
@@ -32,15 +13,29 @@
 4. A booking that my computer has decided is never taken back, and no log gives a night away twice.
 5. Whoever is awake can decide. A majority of all members is never needed.
 6. Every round that broke an assumption is marked, and a conflict is never hidden.
+7. Nobody is told "booked" or "lost" unless their own computer decided so.
+8. Under a plan, no honest member gets a night that they didn't ask for.
+9. Under any plan, decided logs never conflict, and nothing is DISPUTED, unless a round was marked.
+10. Without `--plan`, a seed's run prints what it did before there were plans.
 
 ## Other rules
+- The required honest share is that, in every round, the honest nodes that vote outnumber all the
+  liars. Sleepers and listeners count for neither side.
+- Catching a voter doesn't undo a grade that was already taken, so a node can hold a lock that a
+  caught voter supported.
+- A waking node neither proposes nor votes, but it echoes while it listens.
+- A round in which nobody votes is marked, and those who wake next may start again from an old log.
+  So sleep alone can split a village, with no liar and no late message.
+- A node votes for any proposal that extends its lock. It doesn't check how many nights that books,
+  or in whose name. The simulated liars book one at a time, and only for the gang.
+- Nothing limits the size of a run, so a large village or --delay can use up the machine's memory.
 - Round 0 is silent and isn't shown. Everyone listens through it, so even founders keep rule 3.
 - A node that misses a single tick has to listen through a complete round again. What arrives while
   it sleeps is lost.
 - A caught voter still counts in the turnout, and is only shut out for that round.
 - A node keeps only the first proposal that it hears from each member in a round.
 - A node never locks or votes against its own decided log, even in a broken round. So nothing repairs
-  a conflict, and a split village may stop deciding for good.
+  a conflict, and a split village may stop deciding for good, or go on splitting in unmarked rounds.
 - A conflict can first appear some rounds after the broken round that caused it.
 - A late message marks the round in which it was sent, even if it was for a sleeper. Messages to and
   from liars mark nothing.
@@ -52,4 +47,15 @@
   at most half of the members.
 - "Newly decided" follows the longest decided log. After a conflict, it leaves out what a shorter
   fork decides until that overtakes, and then lists all the bookings in which the two differ.
-- Each villager asks for one night at a time, and picks another once it's decided who has it.
+- Without a plan, each villager asks for one night at a time, and picks another once it's decided who
+  has it. With one, they want only what it asks.
+- A computer proposes only while it wants a night that isn't in its own decided log. It still votes.
+  Its proposal adds all the wanted nights that are free, by the round of asking and then by line.
+- A plan's keywords are in lower case, and any of them can also be a name. A number is just digits,
+  with no sign. A `#` after a statement doesn't start a comment.
+- A plan may have CR LF line ends and a byte-order mark, and its comments may hold any bytes.
+- A name belongs to the first line that declares it, even if the rest of that line is bad. So that
+  line is blamed, and not an earlier ask by the member.
+- A request is answered from the asker's own decided log, even in a round that they slept through.
+- An ask for a round after the run's last is `waiting`, even if the asker's log holds the night. A
+  request that's waiting is never DISPUTED.
