@@ -28,6 +28,7 @@ pub type Node {
   pub readonly times_awake: ProofOnly<List<Int>> = proof_only([]),
   pub readonly mail: ProofOnly<List<Mail>> = proof_only([]),
 }
+  claim every night in @wishes { not @standing.decided.is_booked(night) }
   claim every time in @awake_since..@next_time { @times_awake.has(time) }
   claim @round == max(@next_time - 1, 0) / ticks_per_round
   claim every mail in @mail { mail.time < @next_time }
@@ -81,7 +82,9 @@ pub fn Node.new(member: Member, members: Size, lottery: Lottery) -> Node {
 }
 
 // The node proposes this night until it's decided who has it.
-pub fn Node.request(edit self, night: Size) { @wishes.push_unique(night) }
+pub fn Node.request(edit self, night: Size) {
+  if not @standing.decided.is_booked(night) { @wishes.push_unique(night) }
+}
 
 // Runs the node for one tick, and returns what it sends to every member, itself included. A
 // sleeping node isn't called, and loses its mail. It finds out that it slept from the gap in `now`.
@@ -105,6 +108,11 @@ pub fn Node.tick(edit self, now: Size, inbox: [Frozen<Packet>]) -> Packet {
   // A node that's still listening doesn't propose either.
   claim if result.proposal is not none { @awake_since <= now - ticks_per_round }
 
+  // Nor does one that wants no night, since winning the lottery would waste the round.
+  claim if result.proposal is not none {
+    any night in old @wishes { not (old @standing).decided.is_booked(night) }
+  }
+
   // Its logs change only at the end of a round that it heard all of, and by that round's tally.
   claim if now % ticks_per_round == last_tick and @awake_since <= now - last_tick {
     @standing == (old @standing).after(@tally)
@@ -127,7 +135,10 @@ pub fn Node.tick(edit self, now: Size, inbox: [Frozen<Packet>]) -> Packet {
   tick = tick_of(now)
   var outbox = Packet { echoes: @read(inbox, now) }
   @mail = proof_only(@mail + [Mail { time: now, inbox }])
-  if tick == propose_tick and @may_take_part() { outbox.proposal = @propose() }
+  if tick == propose_tick and @may_take_part() and not @wishes.is_empty() {
+    outbox.proposal = @propose()
+  }
+
   if tick == vote_tick and @may_take_part() { outbox.vote = @vote() }
   if tick == last_tick and @is_awake_since_round(@round) { @close_round() }
   outbox

@@ -78,6 +78,7 @@ test "a packet's echoes count even if it also holds a proposal and a vote" {
 
 test "a node echoes at the ticks when it proposes, votes and closes the round" {
   var node = new_node()
+  node.request('b')
   vote = vote_for("a", 1, 3)
   expect node.deliver(at(1, each(0, 10, 60)), Packet { vote }).echoes == [vote]
 }
@@ -132,6 +133,22 @@ test "a node proposes its wishes on top of its candidate, until they're decided"
   _ = node.deliver(at(2, 15), Packet { vote: vote_for("ba", 2, 3) })
   _ = node.idle(at(2, 16), at(3, 0))
   expect node.wishes == ['c']
+}
+
+test "a node that wants no night, or only one that it has decided, votes but doesn't propose" {
+  var node = new_node()
+  _ = node.deliver(at(1, 15), Packet { vote: vote_for("a", 1, 3) })
+  _ = node.idle(at(1, 16), at(2, 0))
+  if each(false, true) { node.request('a') }
+  expect node.tick(at(2, 0), []).is_empty()
+  expect node.idle(at(2, 1), at(3, 0)) == [vote_for("a", 2, 0)]
+}
+
+test "a node still proposes while its only wish is in its candidate, but not decided" {
+  var node = new_node()
+  node.request('a')
+  _ = node.deliver(at(1, 35), Packet { vote: vote_for("a", 1, 3) })
+  expect node.deliver(at(2, 0), Packet {}) == proposal_of("a", 2, 0)
 }
 
 test "every member wins its share of lotteries" {
