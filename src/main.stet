@@ -1,12 +1,12 @@
 // Simulates a village and prints each round. It exits with 1 if decided logs came to conflict, and
 // with 2 for a wrong option.
 import cli
+import ./options { Options }
 import ./report { Report }
-import ./scenario { Scenario }
 import ./village { Village }
 
 fn main() -> u8 {
-  scenario = cli.read<Scenario>("village") catch e { return cli.report(e) }
+  scenario = cli.read<Options>("village").scenario() catch e { return cli.report(e) }
   var village = Village.new(scenario)
   var report = Report.new(scenario)
     else return cli.report(cli.invalid("village", "--watch must name an honest member"))

@@ -119,3 +119,16 @@ test "--storms 100 leaves no round calm, even in a village of two" with scenario
     expect run.stdout.contains("Rounds that broke an assumption: 20, starting with round 1.")
   })
 }
+
+test "the defaults that --help gives are those that a run takes" with scenarios {
+  with_tool(() => {
+    var given = List<Text>()
+    for line in run_command("--help").stdout.lines() {
+      (before, some(_)) = line.cut_text(" by default)") else continue
+      (_, some(value)) = before.cut_last('(') else panic("a default is in brackets")
+      given.push("{line.words().list()[0]} {value}")
+    }
+
+    expect given.size == 8 and run_command(given.join(" ")) == run_command("")
+  })
+}
