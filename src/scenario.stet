@@ -1,4 +1,5 @@
 // What can be chosen about a simulated run.
+import ./plan { Plan }
 import ./timetable { delay_bound }
 
 pub type Count = Int where 1 <= it <= 1 << 56  // A Size that is not 0.
@@ -15,7 +16,19 @@ pub data Scenario {
   storms: Percent = 0,
   seed: u64 = 1,
   watch: Text? = none,
-} where liars < members
+  plan: Plan? = none,  // With one, `awake` and `stay` aren't used.
+}
+  where liars < members,
+    if plan is some(it) {
+      it.names.size == members and it.spans.size == members - liars
+    } else {
+      true
+    }
+
+// The same run, but of the plan's village.
+pub fn Scenario.with_plan(self, take plan: Plan) -> Scenario {
+  Scenario { ..self, members: plan.names.size, liars: plan.names.size - plan.spans.size, plan }
+}
 
 // The honest members come first, so this is also the number of the first liar.
 pub fn Scenario.honest(self) -> Size { @members - @liars }

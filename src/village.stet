@@ -135,7 +135,7 @@ pub fn Village.play_round(edit self) -> Outcome {
       and @liars.scenario == @scenario
     invariant are_in_step(@computers, number, @network) and are_waiting(@computers, before, now)
 
-    @attendance.tick()
+    @attendance.tick(now)
     play_tick(now, @attendance.is_awake, edit @computers, edit @liars, edit @network)
   }
 
@@ -245,8 +245,17 @@ fn end_round(edit computers: List<Computer>) {
   for edit computer in computers { computer.end_round() }
 }
 
-// Each villager wants one night at a time, which looks free on their own computer.
 fn Village.make_wishes(edit self) {
+  if @scenario.plan is some(plan) {
+    for ask in plan.asks {
+      if ask.round == @next_round { @computers[ask.member].request(ask.night) }
+    }
+
+    return
+  }
+
+  // Without a plan, each villager wants one night at a time, which looks free on their own
+  // computer.
   for edit computer in @computers {
     if computer.node.wishes.is_empty() {
       computer.request(draw_free_night(computer.node.standing.decided, edit @rng))

@@ -1,6 +1,7 @@
 import ./bookings { Booking, BookingLog }
 import ./messages { Packet, Proposal, Vote }
 import ./network { Delivery }
+import ./plan
 
 // Every round of a run, starting with round 0.
 fn play(scenario: Scenario) -> List<Outcome> {
@@ -254,4 +255,36 @@ test "unscripted liars who are outnumbered by just one neither split the village
     expect ballots.any(ballot => (ballot?.heard_at else 11) < 11)
     expect ballots.any(ballot => (ballot?.caught_at else 21) <= 20)
   }
+}
+
+fn play_plan(text: Str, rounds: scenario.Count, seed: u64 = 1) -> List<Outcome> {
+  play(Scenario { rounds, seed }.with_plan(plan.parse(text)))
+}
+
+fn Outcome.nights(self, member: Member) -> List<Size> {
+  @round.seats[member].standing.decided.bookings.map(booking => booking.night)
+}
+
+test "a plan's computers are on for just its hours, to the tick" {
+  run = play_plan("member A 1:31-2 0-1:30\nmember B 0:60-1:1 every 2\nmember C", 3)
+  expect run.map(outcome => outcome.ticks_awake) == [[61, 1, 0], [61, 2, 0], [61, 1, 0], [0, 2, 0]]
+}
+
+test "idle neighbors vote, but book nothing and waste no round" (seed: u64) {
+  run = play_plan("member A 0-\nmember B 0-\nmember C 0-\nask B 7 2", 3, seed)
+  expect run[1..].all(outcome => outcome.round.honest_votes() == 3)
+  expect run.map(outcome => outcome.nights(0)) == [[], [], [7], [7]]
+}
+
+test "nights that were asked for during sleep are proposed by round, and then by line" {
+  run = play_plan("member A 3-\nask A 5 2\nask A 9 1\nask A 3 1\nask A 9 2\nask A 1 4", 4)
+  expect run[4].nights(0) == [9, 3, 5, 1]
+}
+
+test "a seed gives each place of a plan the ticket that it has without one" (seed: u64) {
+  asks = "ask A 1 1\nask B 2 1\nask C 3 1"
+  planned = play_plan("member A 0-\nmember B 0-\nmember C 0-\n{asks}", 1, seed)
+  drawn = play(Scenario { members: 3, liars: 0, awake: 100, rounds: 1, seed })
+  expect planned[1].round.seats[0].standing.decided.bookings[0].member
+    == drawn[1].round.seats[0].standing.decided.bookings[0].member
 }
