@@ -1,12 +1,21 @@
 // Simulates a village and prints each round. It exits with 1 if decided logs came to conflict, and
-// with 2 for a wrong option.
+// with 2 for a wrong option or plan.
 import cli
+import io
 import ./options { Options }
+import ./plan { PlanError }
 import ./report { Report }
 import ./village { Village }
 
 fn main() -> u8 {
-  scenario = cli.read<Options>("village").scenario() catch e { return cli.report(e) }
+  scenario = cli.read<Options>("village").scenario() catch e {
+    return match e {
+      cli.Error(wrong) => cli.report(wrong)
+      io.Error(unreadable) => io.report(2, "village: {unreadable}")
+      PlanError(bad) => io.report(2, "village: {bad}")
+    }
+  }
+
   var village = Village.new(scenario)
   var report = Report.new(scenario)
     else return cli.report(cli.invalid("village", "--watch must name an honest member"))

@@ -1,5 +1,5 @@
 // These tests run the real main on a simulated machine.
-import server/scenarios { CommandResult, run_command }
+import server/scenarios { CommandResult, run_command, write_file }
 
 fn with_tool(scene: fn()) { scenarios.run(main, autostart: false, scene) }
 
@@ -130,5 +130,80 @@ test "the defaults that --help gives are those that a run takes" with scenarios 
     }
 
     expect given.size == 8 and run_command(given.join(" ")) == run_command("")
+  })
+}
+
+fn run_plan(plan: [u8], options: Str = "") -> CommandResult {
+  write_file("village.txt", plan)
+  run_command("--plan village.txt {options}")
+}
+
+test "a plan's names are used all through the report" with scenarios {
+  plan = "liar zed\nmember rosa 0-\nmember Tom 0-\nask Rosa 14 1"
+  with_tool(() => {
+    lines = run_plan(plan, "--rounds 1 --seed 3 --watch TOM").stdout.lines().map(line => copy line)
+    expect lines[0] == "3 members, 1 lying, seed 3"
+    expect lines[4..7] == [
+      "round  rTz  honest  candidate    locked   decided  newly decided",
+      "    1  ##?       2          1         1         1  night 14 for rosa",
+      "       Tom: candidate 1 (2 of 3 voters), locked 1 (2 of 3 voters), decided 1 (2 of 3 voters).",
+    ]
+    expect run_plan(plan, "--watch tom").stdout.contains(" Caught: zed.\n")
+  })
+}
+
+test "an option that a plan replaces is refused, whatever its value" with scenarios {
+  (option, value) = each(
+    ("--members", 26),
+    ("--members", 1),
+    ("--liars", 2),
+    ("--liars", 30),
+    ("--awake", 40),
+    ("--stay", 3),
+  )
+  with_tool(() => {
+    expect run_plan("member Rosa 0-\n", "{option} {value}") == CommandResult {
+      exit_code: 2,
+      stderr: "village: {option} can't be given with --plan (see --help)\n",
+    }
+  })
+}
+
+test "a bad plan is refused with exit code 2, and no report" with scenarios {
+  (plan, message) = each(
+    ("member Rosa 0-\n\nask Zed 14 1\nliar Zed\n", "line 3: a liar can't ask for a night"),
+    (
+      "# Tom's span runs backwards.\nmember Rosa 0-\nmember Ula 4:60-4\nmember Tom 3:20-3:19\n",
+      "line 4: a span can't end before it starts",
+    ),
+    ("liar Zed\n", "the plan has no honest member"),
+  )
+  with_tool(() => {
+    expect run_plan(plan) == CommandResult { exit_code: 2, stderr: "village: {message}\n" }
+  })
+}
+
+test "bytes that aren't UTF-8 are skipped in a comment, and bad in a name" with scenarios {
+  with_tool(() => {
+    expect run_plan(concat(["# Zo", [0xeb], "\nmember Zo", [0xeb]])) == CommandResult {
+      exit_code: 2,
+      stderr: "village: line 2: a name is 1 to 20 ASCII letters\n",
+    }
+  })
+}
+
+test "a plan that can't be read is refused with exit code 2" with scenarios {
+  with_tool(() => {
+    expect run_command("--plan gone.txt")
+      == CommandResult { exit_code: 2, stderr: "village: \"gone.txt\": no such file or folder\n" }
+  })
+}
+
+test "with a plan, --watch takes only its honest members" with scenarios {
+  with_tool(() => {
+    expect run_plan("member Rosa\nliar Zed", "--watch {each("Zed", "Ada")}") == CommandResult {
+      exit_code: 2,
+      stderr: "village: --watch must name an honest member (see --help)\n",
+    }
   })
 }

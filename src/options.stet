@@ -1,5 +1,7 @@
 // The command line, and the scenario that it asks for.
 import cli
+import io
+import ./plan
 import ./scenario { Count, Percent, Scenario }
 
 const defaults = Scenario {}
@@ -15,19 +17,25 @@ pub data Options {
   // percent of rounds in which half the village is slow to reach the rest
   storms: Percent = defaults.storms,
   seed: u64 = defaults.seed,  // the same seed gives the same run
-  watch: Text?,               // show how this honest member, such as Ada, graded each round
+  watch: Text?,  // show how this honest member, such as Ada, graded each round
+  plan: cli.File?,  // run this file's village, in place of --members, --liars, --awake and --stay
 }
 
 pub Options is cli.Cli { watch as "--watch NAME" }
 
+// It reads the plan, if there is one.
 pub fn Options.scenario(self) -> Scenario {
+  if @plan is not none and @replaced_by_plan() is some(option) {
+    fail cli.invalid("village", "{option} can't be given with --plan")
+  }
+
   members = @members else defaults.members
   liars = @liars else defaults.liars
   if liars >= members {
     fail cli.invalid("village", "at least one member must be honest")
   }
 
-  Scenario {
+  drawn = Scenario {
     members,
     liars,
     rounds: @rounds,
@@ -38,4 +46,17 @@ pub fn Options.scenario(self) -> Scenario {
     seed: @seed,
     watch: @watch,
   }
+
+  file = @plan else return drawn
+
+  // Bytes that aren't UTF-8 make their line bad, unless it's a comment.
+  drawn.with_plan(plan.parse(io.read(file.path()).utf8_lossy()))
+}
+
+fn Options.replaced_by_plan(self) -> LogLine? {
+  if @members is not none { return "--members" }
+  if @liars is not none { return "--liars" }
+  if @awake is not none { return "--awake" }
+  if @stay is not none { return "--stay" }
+  none
 }

@@ -11,13 +11,14 @@ const first_names: List<Text> = [
   "Ned", "Oz", "Pam", "Quin", "Ray", "Sue", "Tom", "Una", "Val", "Wes", "Xia", "Yan", "Zoe",
 ]
 
-// After Zoe comes Ada2.
-pub fn name_of(member: Member) -> Text {
+// Without a plan, after Zoe comes Ada2.
+fn name_of(member: Member, scenario: Scenario) -> Text {
+  if scenario.plan is some(plan) { return plan.names[member] }
   name = first_names[member % first_names.size]
   if member < first_names.size { name } else { "{name}{member / first_names.size + 1}" }
 }
 
-expect name_of(0) == "Ada" and name_of(25) == "Zoe" and name_of(26) == "Ada2"
+expect [0, 25, 26].map(member => name_of(Size(member), Scenario {})) == ["Ada", "Zoe", "Ada2"]
 
 table Presence | symbol: Str | meaning: Str {
   voted        | "#"         | "voted"
@@ -52,14 +53,17 @@ pub type Report {
 pub fn Report.new(scenario: Scenario) -> Report? {
   name = scenario.watch else return Report { scenario, watched: none }
   for member in 0..scenario.honest() {
-    if name_of(member).equals_no_case_ascii(name) { return Report { scenario, watched: member } }
+    if name_of(member, scenario).equals_no_case_ascii(name) {
+      return Report { scenario, watched: member }
+    }
   }
 
   none
 }
 
 pub fn Report.heading(self) -> Text {
-  initials = List.filled_by(@scenario.members, member => copy name_of(member)[..1]).join("")
+  initials =
+    List.filled_by(@scenario.members, member => copy name_of(member, @scenario)[..1]).join("")
   """
     {@scenario.members.with_noun("member", "members")}, {@scenario.liars} lying, seed {@scenario.seed}
     {Presence.all.map(it => "{it.symbol} {it.meaning}").join("   ")}
@@ -90,17 +94,17 @@ pub fn Report.add(edit self, outcome: Outcome) -> List<Text> {
     == if is_split { old @first_conflict else outcome.number } else { old @first_conflict }
   claim if is_split and old @first_conflict is none {
     audit.find_conflict(outcome.round) is some(found)
-      and result.has(mark_conflict(found, outcome.round))
+      and result.has(mark_conflict(found, outcome.round, @scenario))
   }
 
   round = outcome.round
   strip = List.filled_by(round.seats.size, member => presence_of(outcome, member).symbol).join("")
-  news = @take_news(round).map(booking => describe(booking)).join(", ")
+  news = @take_news(round).map(booking => describe(booking, @scenario)).join(", ")
   var lines: List<Text> = [
     row("{outcome.number}", strip, "{round.honest_votes()}", grade_columns(round), news),
   ]
 
-  if @watched is some(member) { lines.push("       {view_of(outcome, member)}") }
+  if @watched is some(member) { lines.push("       {view_of(outcome, member, @scenario)}") }
 
   if 2 * (round.honest_votes() + round.liars()) <= round.seats.size { @thin_rounds += 1 }
   breaches = outcome.breaches()
@@ -118,7 +122,7 @@ pub fn Report.add(edit self, outcome: Outcome) -> List<Text> {
   // Decided logs only grow, so a conflict never goes away, and is only shown once.
   if @first_conflict is none and audit.find_conflict(round) is some(conflict) {
     @first_conflict = outcome.number
-    lines.push(mark_conflict(conflict, round))
+    lines.push(mark_conflict(conflict, round, @scenario))
   }
 
   lines
@@ -145,8 +149,8 @@ fn span(sizes: [Size]) -> Text {
 
 // The round as one member saw it: the length of each of its logs, and how many of the voters that
 // it had heard backed that log.
-fn view_of(outcome: Outcome, member: Member) -> Text {
-  name = name_of(member)
+fn view_of(outcome: Outcome, member: Member, scenario: Scenario) -> Text {
+  name = name_of(member, scenario)
   seat = outcome.round.seats[member]
   ticks = outcome.ticks_awake[member]
   if ticks == 0 { return "{name} slept." }
@@ -160,14 +164,16 @@ fn view_of(outcome: Outcome, member: Member) -> Text {
 
   var caught = List<Text>()
   for voter, ballot in heard.ballots {
-    if ballot?.caught_at is not none { caught.push(name_of(voter)) }
+    if ballot?.caught_at is not none { caught.push(name_of(voter, scenario)) }
   }
 
   evidence = if caught.is_empty() { "" } else { " Caught: {caught.join(", ")}." }
   "{name}: {grades.join(", ")}.{evidence}"
 }
 
-fn describe(booking: Booking) -> Text { "night {booking.night} for {name_of(booking.member)}" }
+fn describe(booking: Booking, scenario: Scenario) -> Text {
+  "night {booking.night} for {name_of(booking.member, scenario)}"
+}
 
 fn mark(breach: Breach, outcome: Outcome) -> Text {
   reason = match breach {
@@ -181,13 +187,13 @@ fn mark(breach: Breach, outcome: Outcome) -> Text {
   "       ^ BROKEN: {reason}"
 }
 
-fn mark_conflict(conflict: Conflict, round: Round) -> Text {
+fn mark_conflict(conflict: Conflict, round: Round, scenario: Scenario) -> Text {
   first = round.seats[conflict.first].standing.decided
   second = round.seats[conflict.second].standing.decided
   at = first.shared_size(second)
   "       ^ CONFLICT: as booking {at + 1}, "
-    + "{name_of(conflict.first)} decided {describe(first.bookings[at])}, and "
-    + "{name_of(conflict.second)} decided {describe(second.bookings[at])}"
+    + "{name_of(conflict.first, scenario)} decided {describe(first.bookings[at], scenario)}, and "
+    + "{name_of(conflict.second, scenario)} decided {describe(second.bookings[at], scenario)}"
 }
 
 pub fn Report.summary(self) -> Text {
