@@ -27,5 +27,6 @@ fn main() -> u8 {
   }
 
   Console.print(report.summary())
+  for line in report.lists() { Console.print(line) }
   if report.first_conflict is none { 0 } else { 1 }
 }

@@ -1,6 +1,7 @@
 // Turns a run into text: a line or a few for each round, and a summary.
 import ./audit { Breach, Conflict }
 import ./bookings { Booking, BookingLog, Member }
+import ./requests { Request, Requests, is_disputed }
 import ./safety { Round }
 import ./scenario { Scenario }
 import ./timetable { Grade, delay_bound, ticks_per_round }
@@ -41,7 +42,8 @@ fn presence_of(outcome: Outcome, member: Member) -> Presence {
 
 pub type Report {
   scenario: Scenario,
-  watched: Member?,
+  watched: Member? = none,
+  requests: Requests?,  // It's there if the run has a plan.
   longest: BookingLog = BookingLog.empty(),  // The longest log that anyone has decided.
   thin_rounds: Int = 0,  // Those in which at most half of the members could vote.
   broken_rounds: Int = 0,
@@ -51,10 +53,11 @@ pub type Report {
 
 // It's none if the name to watch isn't an honest member's.
 pub fn Report.new(scenario: Scenario) -> Report? {
-  name = scenario.watch else return Report { scenario, watched: none }
+  report = Report { scenario, requests: scenario.plan.map(plan => Requests.new(plan.asks)) }
+  name = scenario.watch else return report
   for member in 0..scenario.honest() {
     if name_of(member, scenario).equals_no_case_ascii(name) {
-      return Report { scenario, watched: member }
+      return Report { ..report, watched: member }
     }
   }
 
@@ -96,6 +99,8 @@ pub fn Report.add(edit self, outcome: Outcome) -> List<Text> {
     audit.find_conflict(outcome.round) is some(found)
       and result.has(mark_conflict(found, outcome.round, @scenario))
   }
+
+  if edit @requests is some(requests) { requests.add(outcome) }
 
   round = outcome.round
   strip = List.filled_by(round.seats.size, member => presence_of(outcome, member).symbol).join("")
@@ -217,4 +222,25 @@ pub fn Report.summary(self) -> Text {
     Rounds that broke an assumption: {broken}.
     {agreement}
     """
+}
+
+// The lines that follow the summary. There are none without a plan.
+pub fn Report.lists(self) -> List<Text> {
+  requests = @requests else return []
+  var lines: List<Text> = ["", "Longest decided log:"]
+  for booking in @longest.bookings { lines.push("  {describe(booking, @scenario)}") }
+  lines.push("Requests:")
+  for request in requests.all {
+    asker = name_of(request.ask.member, @scenario)
+    dispute = if is_disputed(request, requests.latest) { ", DISPUTED" } else { "" }
+    lines.push("  {asker}, night {request.ask.night}: {status_of(request, @scenario)}{dispute}")
+  }
+
+  lines
+}
+
+fn status_of(request: Request, scenario: Scenario) -> Text {
+  answer = request.answer else return "waiting"
+  if answer.holder == request.ask.member { return "booked in round {answer.round}" }
+  "lost to {name_of(answer.holder, scenario)} in round {answer.round}"
 }
