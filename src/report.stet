@@ -1,7 +1,7 @@
 // Turns a run into text: a line or a few for each round, and a summary.
 import ./audit { Breach, Conflict }
 import ./bookings { Booking, BookingLog, Member }
-import ./requests { Request, Requests, is_disputed }
+import ./requests { Request, Requests }
 import ./safety { Round }
 import ./scenario { Scenario }
 import ./timetable { Grade, delay_bound, ticks_per_round }
@@ -232,7 +232,7 @@ pub fn Report.lists(self) -> List<Text> {
   lines.push("Requests:")
   for request in requests.all {
     asker = name_of(request.ask.member, @scenario)
-    dispute = if is_disputed(request, requests.latest) { ", DISPUTED" } else { "" }
+    dispute = if requests.is_disputed(request) { ", DISPUTED" } else { "" }
     lines.push("  {asker}, night {request.ask.night}: {status_of(request, @scenario)}{dispute}")
   }
 

@@ -73,7 +73,7 @@ fn check_plan(seed: u64) -> List<Text> {
   expect is_marked or audit.find_conflict(run[rounds].round) is none
   expect requests.all.map(request => request.ask) == asks
   for request in requests.all {
-    has_dispute = is_disputed(request, requests.latest)
+    has_dispute = requests.is_disputed(request)
     expect (request.answer, has_dispute) == expected_for(request.ask, run)
     expect is_marked or not has_dispute
 
