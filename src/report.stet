@@ -100,6 +100,11 @@ pub fn Report.add(edit self, outcome: Outcome) -> List<Text> {
       and result.has(mark_conflict(found, outcome.round, @scenario))
   }
 
+  // The asks are answered from these same rounds.
+  claim if old @requests is some(before) {
+    @requests is some(after) and after.seen == before.seen + [outcome]
+  }
+
   if edit @requests is some(requests) { requests.add(outcome) }
 
   round = outcome.round

@@ -1,7 +1,7 @@
 // What became of each ask in a plan. A person is only told what their own computer has decided.
-import ./bookings { BookingLog, Member }
+import ./bookings { Booking, BookingLog, Member }
 import ./plan { Ask }
-import ./village { Outcome }
+import ./village { Outcome, Village, agrees_until_marked }
 
 // Who has the night, and the round at whose end the asker could be told so.
 pub data Answer { holder: Member, round: Size }
@@ -11,12 +11,56 @@ pub data Request { ask: Ask, answer: Answer? = none }
 pub type Requests {
   pub readonly all: List<Request>,  // In the file's order.
   latest: Outcome? = none,
+  pub readonly seen: ProofOnly<List<Outcome>> = proof_only([]),  // Every round that was added.
+}
+  claim @latest == @seen.last()
+  claim every request in @all { is_told_right(request, @seen) }
+
+// An answer is a booking in the asker's own decided log, from the first round that settled the ask.
+// Only an ask that no round has settled goes without.
+spec fn is_told_right(request: Request, seen: [Outcome]) -> Bool {
+  ask = request.ask
+  answer = request.answer else return every outcome in seen { not settles(outcome, ask) }
+  any at in 0..seen.size {
+    gives(seen[at], ask, answer) and every earlier in 0..at { not settles(seen[earlier], ask) }
+  }
 }
 
-pub fn Requests.new(asks: [Ask]) -> Requests { Requests { all: asks.map(ask => Request { ask }) } }
+spec fn settles(outcome: Outcome, ask: Ask) -> Bool {
+  seats = outcome.round.seats
+  ask.round <= outcome.number
+    and ask.member < seats.size
+    and seats[ask.member].standing.decided.is_booked(ask.night)
+}
+
+spec fn gives(outcome: Outcome, ask: Ask, answer: Answer) -> Bool {
+  booking = Booking { member: answer.holder, night: ask.night }
+  settles(outcome, ask)
+    and answer.round == outcome.number
+    and outcome.round.seats[ask.member].standing.decided.bookings.has(booking)
+}
+
+// Nothing is disputed until a round is marked, in any village that the simulator can run.
+pub proof fn undisputed_until_marked(village: Village, requests: Requests, request: Request) {
+  require village.history.size >= 1, requests.seen == village.history[1..]
+  require every at in 1..village.history.size { village.history[at].keeps_assumptions() }
+  claim not requests.is_disputed(request)
+
+  agrees_until_marked(village, village.history.size - 1, village.history.size - 1)
+}
+
+pub fn Requests.new(asks: [Ask]) -> Requests {
+  claim result.all.map(request => request.ask) == asks
+
+  Requests { all: asks.map(ask => Request { ask }) }
+}
 
 // Takes the rounds in order.
 pub fn Requests.add(edit self, outcome: Outcome) {
+  claim @seen == old @seen + [outcome]
+  claim @all.size == old @all.size
+    and every at, request in @all { request.ask == (old @all)[at].ask }
+
   is_unchanged = List.filled_by(outcome.round.seats.size, member => {
     @latest is some(latest) and decided_by(member, latest) == decided_by(member, outcome)
   })
@@ -30,6 +74,7 @@ pub fn Requests.add(edit self, outcome: Outcome) {
   }
 
   @latest = outcome
+  @seen = proof_only(@seen + [outcome])
 }
 
 fn decided_by(member: Member, outcome: Outcome) -> read BookingLog {
@@ -37,6 +82,8 @@ fn decided_by(member: Member, outcome: Outcome) -> read BookingLog {
 }
 
 fn answer_in(outcome: Outcome, ask: Ask) -> Answer? {
+  claim if result is some(answer) { gives(outcome, ask, answer) } else { not settles(outcome, ask) }
+
   if outcome.number < ask.round { return none }
   booking = try decided_by(ask.member, outcome).bookings.first_where(it => it.night == ask.night)
   Answer { holder: booking.member, round: outcome.number }
