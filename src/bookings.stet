@@ -20,10 +20,13 @@ pub fn BookingLog.is_booked(self, night: Size) -> Bool {
   @bookings.any(booking => booking.night == night)
 }
 
+pub spec fn BookingLog.holds(self, booking: Booking) -> Bool { @bookings.has(booking) }
+
 // Adds the booking at the end, unless its night is taken.
 pub fn BookingLog.book(edit self, booking: Booking) {
   claim @extends(old self)
   claim if not (old self).is_booked(booking.night) { @bookings.last() == booking }
+  claim every held in @bookings { held == booking or (old self).holds(held) }
 
   if not @is_booked(booking.night) { @bookings.edit_value(bookings => bookings.push(booking)) }
 }

@@ -24,6 +24,27 @@ pub type Liars {
   honest_votes: List<BookingLog> = [],      // Those of this round.
 }
 
+pub spec fn Liars.holds(self, booking: Booking) -> Bool {
+  @latest.holds(booking) or any log in @honest_votes { log.holds(booking) }
+}
+
+// They book for an honest member only by passing on a booking that they overheard.
+pub spec fn Liars.may_send(self, booking: Booking) -> Bool {
+  booking.member >= @scenario.honest() or @holds(booking)
+}
+
+spec fn Liars.invents_nothing(self, network: Network, earlier: Network) -> Bool {
+  every booking: Booking {
+    if network.holds(booking) { earlier.holds(booking) or @may_send(booking) }
+  }
+}
+
+spec fn adds_only(log: BookingLog, network: Network, earlier: Network) -> Bool {
+  every booking: Booking {
+    if network.holds(booking) { earlier.holds(booking) or log.holds(booking) }
+  }
+}
+
 pub fn Liars.new(scenario: Scenario, seed: u64) -> Liars {
   Liars { scenario, rng: random.new(seed) }
 }
@@ -42,6 +63,7 @@ pub fn Liars.overhear(edit self, packet: Packet) {
 pub fn Liars.tick(edit self, now: Size, edit network: Network) {
   proved require network.next_time == now + 1 and network.scenario == @scenario
   claim network.adds_no_forgery_to(old network)
+  claim @invents_nothing(network, old network)
 
   if @scenario.liars == 0 or @trick is :silence { return }
   if tick_of(now) == propose_tick { @propose(now, edit network) }
@@ -53,10 +75,11 @@ pub fn Liars.tick(edit self, now: Size, edit network: Network) {
 fn Liars.propose(edit self, now: Size, edit network: Network) {
   proved require network.next_time == now + 1 and network.scenario == @scenario
   claim network.adds_no_forgery_to(old network)
+  claim @invents_nothing(network, old network)
 
   base = if @trick is :rewrite { @rewound() } else { @latest }
   for proposer in @scenario.honest()..@scenario.members {
-    invariant network.adds_no_forgery_to(old network)
+    invariant network.adds_no_forgery_to(old network) and @invents_nothing(network, old network)
 
     faces = [@with_booking(base, proposer), @with_booking(base, proposer)]
     for to in 0..@scenario.honest() {
@@ -69,17 +92,26 @@ fn Liars.propose(edit self, now: Size, edit network: Network) {
 fn Liars.vote(edit self, now: Size, edit network: Network) {
   proved require network.next_time == now + 1 and network.scenario == @scenario
   claim network.adds_no_forgery_to(old network)
+  claim @invents_nothing(network, old network)
 
   everyone = @scenario.honest()
   fork = @with_booking(@rewound(), everyone)
   favorite = @rng.choice(@honest_votes) else @latest
   rival = @honest_votes.first_where(log => log != favorite) else fork
   victim = Size(@rng.below(everyone))
+  prove every booking: Booking {
+    if fork.holds(booking) or favorite.holds(booking) or rival.holds(booking) { @may_send(booking) }
+  }
+
   for voter in everyone..@scenario.members {
+    invariant @invents_nothing(network, old network)
+
     mouth = Mouth { now, voter }
     match @trick {
       :silence => {}
       :two_faces => for to in 0..everyone {
+        invariant @invents_nothing(network, old network)
+
         log = if @rng.chance(0.5) { favorite } else { rival }
         mouth.tell(edit network, to, log, @draw_arrival())
       }
@@ -100,6 +132,7 @@ fn Mouth.tell(self, edit network: Network, to: Member, log: BookingLog, arrival:
   proved require network.next_time == @now + 1 and arrival > vote_tick
   proved require @voter >= network.scenario.honest()
   claim network.adds_no_forgery_to(old network)
+  claim adds_only(log, network, old network)
 
   packet = Packet { vote: Vote { round: round_of(@now), voter: @voter, log } }
   network.deliver_at(@now - vote_tick + arrival, Delivery { to, packet: Frozen.of(packet) })
@@ -108,6 +141,7 @@ fn Mouth.tell(self, edit network: Network, to: Member, log: BookingLog, arrival:
 fn Mouth.tell_all(self, edit network: Network, log: BookingLog) {
   proved require network.next_time == @now + 1 and @voter >= network.scenario.honest()
   claim network.adds_no_forgery_to(old network)
+  claim adds_only(log, network, old network)
 
   for to in 0..network.scenario.honest() { @tell(edit network, to, log, vote_tick + 1) }
 }
@@ -123,6 +157,8 @@ fn Liars.draw_arrival(edit self) -> Tick {
 fn Liars.rewound(self) -> BookingLog { @latest.prefix(max(@latest.size() - 2, 0)) }
 
 fn Liars.with_booking(edit self, take log: BookingLog, member: Member) -> BookingLog {
+  claim every booking in result.bookings { booking.member == member or (old log).holds(booking) }
+
   log.book(Booking { member, night: draw_free_night(log, edit @rng) })
   log
 }

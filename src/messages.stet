@@ -1,6 +1,6 @@
 // What nodes send each other. Votes and proposals count as signed: anyone can pass one on, but the
 // simulator lets nobody make one in an honest member's name.
-import ./bookings { BookingLog, Member }
+import ./bookings { Booking, BookingLog, Member }
 
 pub data Proposal { round: Size, proposer: Member, log: BookingLog }
 
@@ -16,4 +16,14 @@ pub spec fn Packet.carries(self, vote: Vote) -> Bool { @vote == vote or @echoes.
 
 pub spec fn is_in(inbox: [Frozen<Packet>], vote: Vote) -> Bool {
   any packet in inbox { packet.carries(vote) }
+}
+
+pub spec fn Packet.holds(self, booking: Booking) -> Bool {
+  (@proposal is some(proposal) and proposal.log.holds(booking))
+    or (@vote is some(vote) and vote.log.holds(booking))
+    or any echo in @echoes { echo.log.holds(booking) }
+}
+
+pub spec fn is_held_in(inbox: [Frozen<Packet>], booking: Booking) -> Bool {
+  any packet in inbox { packet.holds(booking) }
 }

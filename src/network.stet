@@ -1,7 +1,7 @@
 // Carries packets to the honest members, each after its own delay.
 import random { Rng }
-import ./bookings { Member }
-import ./messages { Packet, Vote, is_in }
+import ./bookings { Booking, Member }
+import ./messages { Packet, Vote, is_held_in, is_in }
 import ./scenario { Count, Scenario }
 import ./timetable { delay_bound, ticks_per_round }
 
@@ -46,6 +46,13 @@ pub spec fn Network.brings(self, to: Member, time: Int, vote: Vote) -> Bool {
 // Whether the vote has ever been sent to anyone.
 pub spec fn Network.has_carried(self, vote: Vote) -> Bool {
   any posting in @posted { posting.delivery.packet.carries(vote) }
+}
+
+// Whether the booking is in any packet that's on its way.
+pub spec fn Network.holds(self, booking: Booking) -> Bool {
+  any _, deliveries in @by_arrival {
+    any delivery in deliveries { delivery.packet.holds(booking) }
+  }
 }
 
 // A vote that was sent then reaches every honest member within the bound, or else the round is
@@ -110,6 +117,10 @@ pub fn Network.broadcast(edit self, now: Size, from: Member, take packet: Packet
     if @has_carried(vote) { (old self).has_carried(vote) or (old packet).carries(vote) }
   }
 
+  claim every booking: Booking {
+    if @holds(booking) { (old self).holds(booking) or (old packet).holds(booking) }
+  }
+
   shared_packet = Frozen.of(packet)
   for to in 0..@scenario.honest() {
     invariant every vote: Vote {
@@ -134,6 +145,11 @@ pub fn Network.broadcast(edit self, now: Size, from: Member, take packet: Packet
 pub fn Network.deliver_at(edit self, time: Int, take delivery: Delivery) {
   proved require time >= @next_time
   claim @posted == old @posted + [Posting { time, delivery: old delivery }]
+  claim every booking: Booking {
+    if @holds(booking) {
+      (old self).holds(booking) or (old delivery).packet.holds(booking)
+    }
+  }
 
   @posted = proof_only(@posted + [Posting { time, delivery }])
   @by_arrival.get_or_insert(time, []).push(delivery)
@@ -145,6 +161,12 @@ pub fn Network.arrivals(edit self, now: Size) -> List<List<Frozen<Packet>>> {
   claim @next_time == now + 1 and result.size == @scenario.honest()
   claim every to, inbox in result {
     every vote: Vote { is_in(inbox, vote) == @brings(to, now, vote) }
+  }
+
+  claim every booking: Booking {
+    if @holds(booking) or result.any(inbox => is_held_in(inbox, booking)) {
+      (old self).holds(booking)
+    }
   }
 
   var inboxes = List.filled(@scenario.honest(), List<Frozen<Packet>>())

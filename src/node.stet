@@ -3,7 +3,7 @@
 import ./bookings { Booking, BookingLog, Member }
 import ./hearing { are_gains_echoed, counts_at, is_news, is_tallied }
 import ./lottery { Lottery }
-import ./messages { Packet, Proposal, Vote, is_in }
+import ./messages { Packet, Proposal, Vote, is_held_in, is_in }
 import ./standing { Standing }
 import ./tally { Ballot, Tally, supports }
 import ./timetable {
@@ -69,6 +69,14 @@ pub spec fn Node.has_received(self, vote: Vote, tick: Tick) -> Bool {
   }
 }
 
+// Whether the booking is one of its wishes, or is in any log that it keeps.
+pub spec fn Node.holds(self, booking: Booking) -> Bool {
+  (booking.member == @member and @wishes.has(booking.night))
+    or @standing.candidate.holds(booking)
+    or @tally.holds(booking)
+    or any _, proposal in @proposals { proposal.log.holds(booking) }
+}
+
 // A voter caught backing two proposals supports neither, nor any other, in each grade that a node
 // takes once both votes have reached it. They can come in any packets, together or apart.
 pub proof fn two_votes_support_nothing(node: Node, a: Vote, b: Vote, grade: Grade) {
@@ -131,6 +139,13 @@ pub fn Node.tick(edit self, now: Size, inbox: [Frozen<Packet>]) -> Packet {
   claim are_gains_echoed(before, @tally.ballots, now, result.echoes)
   claim every echo in result.echoes { is_in(inbox, echo) and is_news(echo, now, before) }
 
+  // It makes up no booking, other than those of its own wishes.
+  claim every booking: Booking {
+    if @holds(booking) or result.holds(booking) {
+      (old self).holds(booking) or is_held_in(inbox, booking)
+    }
+  }
+
   @note_time(now)
   tick = tick_of(now)
   var outbox = Packet { echoes: @read(inbox, now) }
@@ -173,6 +188,9 @@ fn Node.read(edit self, inbox: [Frozen<Packet>], now: Size) -> List<Vote> {
 
   claim are_gains_echoed(before, @tally.ballots, now, result)
   claim every echo in result { is_in(inbox, echo) and is_news(echo, now, before) }
+  claim every booking: Booking {
+    if @holds(booking) { (old self).holds(booking) or is_held_in(inbox, booking) }
+  }
 
   var news = List<Vote>()
   for at, packet in inbox {
@@ -220,6 +238,8 @@ fn Node.is_current(self, round: Size, sender: Member) -> Bool {
 }
 
 fn Node.propose(self) -> Proposal {
+  claim every booking in result.log.bookings { @holds(booking) }
+
   var log = @standing.candidate
   for night in @wishes { log.book(Booking { member: @member, night }) }
   Proposal { round: @round, proposer: @member, log }
@@ -227,6 +247,8 @@ fn Node.propose(self) -> Proposal {
 
 // Backs the best ticket among the proposals that extend its lock, or else the lock itself.
 fn Node.vote(self) -> Vote {
+  claim every booking in result.log.bookings { @holds(booking) }
+
   safe = @proposals.values().filter(proposal => proposal.log.extends(@standing.lock))
   best = safe.max_by(proposal => @lottery.ticket(@round, proposal.proposer))
   Vote { round: @round, voter: @member, log: best?.log else @standing.lock }

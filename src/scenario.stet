@@ -1,4 +1,5 @@
 // What can be chosen about a simulated run.
+import ./bookings { Booking }
 import ./plan { Plan }
 import ./timetable { delay_bound }
 
@@ -32,3 +33,10 @@ pub fn Scenario.with_plan(self, take plan: Plan) -> Scenario {
 
 // The honest members come first, so this is also the number of the first liar.
 pub fn Scenario.honest(self) -> Size { @members - @liars }
+
+// Under a plan, an honest member may only have a night that they asked for.
+pub spec fn Scenario.allows(self, booking: Booking) -> Bool {
+  planned = @plan else return true
+  booking.member >= @honest()
+    or any ask in planned.asks { ask.member == booking.member and ask.night == booking.night }
+}

@@ -1,5 +1,5 @@
 // The three logs that a node carries from one round to the next, and through its sleep.
-import ./bookings { BookingLog }
+import ./bookings { Booking, BookingLog }
 import ./tally { Tally }
 import ./timetable { Grade }
 
@@ -34,6 +34,11 @@ pub fn Standing.after(self, tally: Tally) -> Standing {
   // Nor does the lock or the candidate go past the grade above it without one.
   claim result.lock == result.decided or tally.has_majority(:locked, result.lock)
   claim result.candidate == result.lock or tally.has_majority(:candidate, result.candidate)
+
+  // Every booking comes from an earlier decision, or from a vote that was heard.
+  claim every booking: Booking {
+    if result.candidate.holds(booking) { @decided.holds(booking) or tally.holds(booking) }
+  }
 
   decided = adopt(tally.winner(:decided), @decided)
   lock = adopt(tally.winner(:locked), decided)

@@ -1,7 +1,7 @@
 // The votes that one node heard in one round, and the grades that they earn a log.
 part proofs/tally
 
-import ./bookings { BookingLog, Member }
+import ./bookings { Booking, BookingLog, Member }
 import ./timetable { Grade, Tick }
 
 // The first vote that was heard from a voter, and when a different one was, if ever.
@@ -11,6 +11,10 @@ pub data Ballot { log: BookingLog, heard_at: Tick, caught_at: Tick? = none }
 pub type Tally { pub readonly ballots: List<Ballot?> }
 
 pub fn Tally.new(members: Size) -> Tally { Tally { ballots: List.filled_by(members, _ => none) } }
+
+pub spec fn Tally.holds(self, booking: Booking) -> Bool {
+  any ballot in @ballots { ballot is some(heard) and heard.log.holds(booking) }
+}
 
 // Records a vote, and returns true if it's news that has to be echoed. Two votes are enough to
 // convict a voter, so a third isn't news.
@@ -78,6 +82,10 @@ pub fn Tally.has_majority(self, grade: Grade, log: BookingLog) -> Bool {
 // The longest log that earns this grade. It's none if even the empty log doesn't.
 pub fn Tally.winner(self, grade: Grade) -> BookingLog? {
   claim if result is some(log) { @has_majority(grade, log) }
+  claim if result is some(log) {
+    every booking in log.bookings { @holds(booking) }
+  }
+
   claim every other: BookingLog {
     if @has_majority(grade, other) { result is some(log) and log.extends(other) }
   }

@@ -4,12 +4,12 @@ part proofs/village
 import random { Rng }
 import ./attendance { Attendance }
 import ./audit { Breach }
-import ./bookings { BookingLog, Member }
+import ./bookings { Booking, BookingLog, Member }
 import ./computer { Computer }
 import ./hearing { is_tallied }
 import ./liars { Liars, Trick }
 import ./lottery { Lottery }
-import ./messages { Packet, Vote, is_in }
+import ./messages { Packet, Vote, is_held_in, is_in }
 import ./network { Network }
 import ./nights { draw_free_night }
 import ./safety { Round, Seat, is_echoed, is_faithful }
@@ -57,7 +57,15 @@ pub type Village {
   }
   claim every at, outcome in @history { outcome.number == at }
 
+  // Under a plan, no honest member gets a night that they didn't ask for, even in a marked round.
+  claim every outcome in @history {
+    every seat in outcome.round.seats {
+      every booking in seat.standing.decided.bookings { @scenario.allows(booking) }
+    }
+  }
+
   // What the next round needs in order to keep those claims.
+  claim holds_only_allowed(@computers, @liars, @network)
   claim are_in_step(@computers, @next_round, @network)
   claim @network.scenario == @scenario and @liars.scenario == @scenario
   claim @network.next_time == @next_round * ticks_per_round
@@ -134,6 +142,7 @@ pub fn Village.play_round(edit self) -> Outcome {
       and @network.scenario == @scenario
       and @liars.scenario == @scenario
     invariant are_in_step(@computers, number, @network) and are_waiting(@computers, before, now)
+    invariant holds_only_allowed(@computers, @liars, @network)
 
     @attendance.tick(now)
     play_tick(now, @attendance.is_awake, edit @computers, edit @liars, edit @network)
@@ -167,6 +176,8 @@ fn play_tick(
   spec round = round_of(now)
   proved require network.next_time == now and liars.scenario == network.scenario
   proved require are_in_step(computers, round, network)
+  proved require holds_only_allowed(computers, liars, network)
+  claim holds_only_allowed(computers, liars, network)
   claim network.next_time == now + 1 and network.scenario == old network.scenario
   claim are_in_step(computers, round, network) and are_waiting(computers, old computers, now + 1)
 
@@ -176,6 +187,7 @@ fn play_tick(
     invariant network.adds_to(at_start) and are_in_step(computers, round, network)
     invariant are_waiting(computers, old computers, now + 1)
       and identical(computers[member..], (old computers)[member..])
+    invariant holds_only_allowed(computers, liars, network)
 
     if not is_awake[member] { continue }
     spec earlier = network
@@ -211,6 +223,16 @@ fn take_turn(
   claim every vote: Vote {
     if network.has_carried(vote) and not (old network).has_carried(vote) {
       vote.voter == member and vote.round == round and computer.vote == vote.log
+    }
+  }
+
+  // Nor does it make up a booking.
+  claim every booking: Booking {
+    if computer.node.holds(booking) or liars.holds(booking) or network.holds(booking) {
+      is_held_in(inbox, booking)
+        or (old computer).node.holds(booking)
+        or (old liars).holds(booking)
+        or (old network).holds(booking)
     }
   }
 

@@ -200,3 +200,14 @@ spec fn are_waiting(computers: [Computer], earlier: [Computer], now: Int) -> Boo
     computer.last_seat == earlier[member].last_seat and computer.node.next_time <= now
   }
 }
+
+// Nobody holds a booking that the scenario doesn't allow, and none is on its way.
+spec fn holds_only_allowed(computers: [Computer], liars: Liars, network: Network) -> Bool {
+  every booking: Booking {
+    if not network.scenario.allows(booking) {
+      not network.holds(booking)
+        and not liars.holds(booking)
+        and every computer in computers { not computer.node.holds(booking) }
+    }
+  }
+}
