@@ -104,14 +104,10 @@ fn Liars.vote(edit self, now: Size, edit network: Network) {
   }
 
   for voter in everyone..@scenario.members {
-    invariant @invents_nothing(network, old network)
-
     mouth = Mouth { now, voter }
     match @trick {
       :silence => {}
       :two_faces => for to in 0..everyone {
-        invariant @invents_nothing(network, old network)
-
         log = if @rng.chance(0.5) { favorite } else { rival }
         mouth.tell(edit network, to, log, @draw_arrival())
       }

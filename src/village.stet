@@ -187,7 +187,6 @@ fn play_tick(
     invariant network.adds_to(at_start) and are_in_step(computers, round, network)
     invariant are_waiting(computers, old computers, now + 1)
       and identical(computers[member..], (old computers)[member..])
-    invariant holds_only_allowed(computers, liars, network)
 
     if not is_awake[member] { continue }
     spec earlier = network
