@@ -21,7 +21,7 @@ pub data Options {
   plan: cli.File?,  // run this file's village, in place of --members, --liars, --awake and --stay
 }
 
-pub Options is cli.Cli { watch as "--watch NAME" }
+pub Options is cli.Cli { watch as "--watch NAME", plan as "--plan FILE" }
 
 // It reads the plan, if there is one.
 pub fn Options.scenario(self) -> Scenario {
