@@ -11,6 +11,7 @@ is the nodes' rules, and a command that simulates them with delays, sleepers and
     tmp/main --watch Ada      # also show how one member counted each round
     tmp/main --storms 100     # break the delay bound, and see the village split
     tmp/main --liars 8 --awake 30 --rounds 40    # let the liars outnumber the honest voters
+    tmp/main --plan village.txt    # run your own village, as described below
     tmp/main --help
 
 Here is part of `tmp/main --members 6 --liars 1 --awake 70 --rounds 4 --seed 3`:
@@ -26,13 +27,50 @@ Here is part of `tmp/main --members 6 --liars 1 --awake 70 --rounds 4 --seed 3`:
         4  ..###?       3          3         3         3  night 19 for Cy
 
 A *listener* is a node that was on for the whole round, and a range such as `18-19` means that
-listeners differ. The exit code is 1 if decided logs came to conflict, 2 for a wrong option, and
-otherwise 0, unless output is lost (101) or memory runs out (102).
+listeners differ. The exit code is 1 if decided logs came to conflict, 2 for a wrong option or
+plan, and otherwise 0, unless output is lost (101) or memory runs out (102).
 
 Messages carry whole logs, so a round takes longer as the log grows: 2,000 rounds take under a
 second, and 12,000 take 10 to 30 seconds. Everyone echoes every vote, so 20 rounds of 1,500 members
 take about 20 seconds. Memory grows with the square of the members (300 MB for 1,500, and over 3 GB
 for 10,000), and there's no limit on their number.
+
+## Running your own village
+`--plan FILE` takes the place of `--members`, `--liars`, `--awake` and `--stay`. A plan has one
+statement on each line:
+
+    # Three shifts that overlap, in a day of six rounds.
+    member Rosa 0-3 every 6
+    member Tom 2-5 every 6
+    member Ula 4-7 every 6
+    member Wim
+
+    ask Rosa 14 0
+    ask Tom 14 1
+    ask Wim 5 1
+
+- `member NAME SPAN...` is an honest member, whose computer is on in just those spans. A span is
+  `FROM-TO`, with both ends included, or `FROM-`, which never ends. An end is `ROUND` or
+  `ROUND:TICK`, and a bare round is taken whole, from tick 0 to tick 60. `every N` repeats the spans
+  every N rounds.
+- `liar NAME` is one of the gang.
+- `ask NAME NIGHT ROUND` has that member's computer want the night from the start of that round.
+
+A name is 1 to 20 ASCII letters, and matches in any case. Numbers go up to 1,000,000,000. A bad plan
+is refused with the number of its first bad line. After the summary, the run above ends with:
+
+    Longest decided log:
+      night 14 for Rosa
+    Requests:
+      Rosa, night 14: booked in round 1
+      Tom, night 14: lost to Rosa in round 2
+      Wim, night 5: waiting
+
+Each ask is answered in the first round, from the asking on, at whose end the asker's own decided log
+holds the night. `, DISPUTED` is added if that log, up to and including the night, conflicts with any
+honest member's final one.
+
+Time grows with the square of the nights that are wanted at once: 100,000 take about 20 seconds.
 
 ## The protocol
 It assumes that a message between honest nodes takes at most 10 ticks, and that in each round the
@@ -41,7 +79,7 @@ agreement isn't guaranteed. Clocks agree, and signatures and the lottery are sim
 
 | Tick | What a node does |
 |-|-|
-| 0 | Proposes its candidate log, with its owner's booking added. |
+| 0 | Proposes its candidate log, with its owner's bookings added, if it wants a night that it hasn't decided. |
 | 10 | Votes for the proposal with the best lottery ticket that extends its lock, or else for the lock. |
 | any | Echoes each voter's first vote, and a second one that differs, which catches that voter. |
 | 40 | Its **candidate** is the longest log with a majority, from the votes heard by tick 40. |
@@ -53,10 +91,12 @@ The widening windows leave time for echoes, so what one listener decides, every 
 listeners keep their grades, and only they propose and vote in the next round.
 
 The rules are in src/node.stet, src/tally.stet and src/standing.stet, and the simulator starts at
-src/village.stet. NOTES.md has the choices made where SPEC.md is silent.
+src/village.stet. Plans are read in src/plan.stet, and their asks are answered in src/requests.stet.
+NOTES.md has the choices made where SPEC.md is silent.
 
 ## What's proved
-These hold for any number of members and rounds, any pattern of sleep and any delays.
+These hold for any number of members and rounds, any pattern of sleep and any delays, with a plan or
+without.
 
 - **Decided logs never conflict until a round is marked.** That's proved of the real nodes on the
   simulated network (`agrees_until_marked` in src/village.stet). It has three parts: nodes keep the
@@ -74,6 +114,15 @@ These hold for any number of members and rounds, any pattern of sleep and any de
   a log that extends its lock.
 - A node never takes back a decided booking, even in a broken round, and no log gives a night away
   twice.
+- A node never proposes unless it wants a night that isn't in its own decided log.
+- **Under a plan, no honest member gets a night that they didn't ask for,** in anyone's decided log
+  and even after a marked round. That rests on the simulated liars, who are proved to make up no
+  booking for an honest member. The nodes wouldn't notice if they did.
+- **An ask is only answered from the asker's own decided log,** with the holder that it names and in
+  the first round, from the asking on, in which it holds the night. An ask waits only if there's no
+  such round. Wording that answer as "booked" or "lost" is only tested.
+- **Nothing is DISPUTED until a round is marked.** That a real dispute is shown is only tested, and
+  so is that main hands the report each round in turn.
 - The report has a line for each assumption that a round broke, and counts just those rounds. It has
   a line for the first round in which two decided logs differ at a position, and remembers that
   round. The wording of those lines, printing them and the exit code are only tested.
@@ -85,11 +134,13 @@ are checked at run time, and a run can use up its memory.
 ## What's only tested
 - That nodes propose and read proposals, their choice among them, the lottery, and that the log
   keeps growing.
-- That computers sleep, and messages are delayed, as the options ask. So it's only tested that a
-  calm network leaves its rounds unmarked.
+- Reading a plan, and that its nights are wanted from the right round and proposed in order.
+- That computers sleep, and messages are delayed, as the options or the plan ask. So it's only tested
+  that a calm network leaves its rounds unmarked.
 - That each of the liars' five tricks sends what it should.
-- The rest of the report: attendance, the grades, the news, `--watch` and the summary.
+- The rest of the report: attendance, the grades, the news, `--watch`, the summary and the lists.
 - How long a run takes.
 
 Beside the proofs, generated villages are checked round by round, against the gang and against liars
 who send any mix of messages at any tick, and the grading is checked against a plain count.
+Generated plans' hours and answers are checked against plain versions too.
