@@ -1,9 +1,12 @@
 # Notes
 
 ## Open questions about the spec
-- **Should the gang keep up with an idle village?** The plan's liars act as they always have, so they
-  build on the last honest proposal. While no honest member wants a night, that goes stale, and the
-  gang seldom adds more than one booking. So a quiet plan tries the protocol less hard than a busy one.
+- **What should a withdrawal do when it comes too late?** The ticket says that the member doesn't
+  get the night, that it's free for others, and that the ask reads `withdrawn`. But a night that's
+  decided can't be freed without breaking rule 4, and one that's been proposed is in other hands, and
+  may be decided already. So such a booking stands, and others lose to it. Once the member's own
+  computer has decided it, their ask reads `booked`, so that they know that they have the hall. Until
+  then it reads `withdrawn` (rule 7). To give a night back, the log would need a new kind of entry.
 
 ## Rules that must always hold
 1. While delays stay within the bound and honest voters outnumber the liars, no two villagers ever
@@ -17,6 +20,9 @@
 8. Under a plan, no honest member gets a night that they didn't ask for.
 9. Under any plan, decided logs never conflict, and nothing is DISPUTED, unless a round was marked.
 10. Without `--plan`, a seed's run prints what it did before there were plans.
+11. A computer never adds a night to a proposal for an owner who has withdrawn it, unless they've
+    asked again.
+12. A plan with no withdrawal prints the report that it did before there were withdrawals.
 
 ## Other rules
 - The required honest share is that, in every round, the honest nodes that vote outnumber all the
@@ -43,19 +49,26 @@
   to what's sent between them. With just one honest member, it holds nothing up.
 - The liars are the last members. They never sleep, and count against the honest share even when
   they're silent. Their bookings are as valid as anyone's, if they're decided.
+- The gang builds on the last honest proposal, however old. So in an idle village it seldom adds more
+  than one booking, and it can get a night decided that was proposed and then withdrawn.
 - A round is "without a majority of all members" if its honest voters and all the liars together are
   at most half of the members.
 - "Newly decided" follows the longest decided log. After a conflict, it leaves out what a shorter
   fork decides until that overtakes, and then lists all the bookings in which the two differ.
 - Without a plan, each villager asks for one night at a time, and picks another once it's decided who
-  has it. With one, they want only what it asks.
+  has it. With one, they want only what it asks and hasn't withdrawn.
 - A computer proposes only while it wants a night that isn't in its own decided log. It still votes.
   Its proposal adds all the wanted nights that are free, by the round of asking and then by line.
+- A withdrawal sends no message and changes no log. A computer still builds on a candidate, and votes
+  for a proposal, that already holds its owner's withdrawn night.
 - A plan's keywords are in lower case, and any of them can also be a name. A number is just digits,
   with no sign. A `#` after a statement doesn't start a comment.
 - A plan may have CR LF line ends and a byte-order mark, and its comments may hold any bytes.
 - A name belongs to the first line that declares it, even if the rest of that line is bad. So that
-  line is blamed, and not an earlier ask by the member.
+  line is blamed, and not an earlier ask or withdrawal by the member.
 - A request is answered from the asker's own decided log, even in a round that they slept through.
 - An ask for a round after the run's last is `waiting`, even if the asker's log holds the night. A
   request that's waiting is never DISPUTED.
+- If a member withdraws, and has asked again by the time that their computer decides the night for
+  them, the new ask is the one that's `booked`, whichever of the two was proposed.
+- A `booked` or `lost to` line that outlasts a withdrawal can be DISPUTED like any other.
