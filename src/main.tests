@@ -176,6 +176,14 @@ test "a bad plan is refused with exit code 2, and no report" with scenarios {
       "# Tom's span runs backwards.\nmember Rosa 0-\nmember Ula 4:60-4\nmember Tom 3:20-3:19\n",
       "line 4: a span can't end before it starts",
     ),
+    (
+      "member Rosa 0-\nask Rosa 14 1\nwithdraw Rosa 14 2\nwithdraw Zed 14 2\nliar Zed\n",
+      "line 4: a liar can't withdraw an ask",
+    ),
+    (
+      "member Rosa 0-\nwithdraw Rosa 9 1\nwithdraw Rosa 14\n",
+      "line 3: expected withdraw NAME NIGHT ROUND",
+    ),
     ("liar Zed\n", "the plan has no honest member"),
   )
   with_tool(() => {

@@ -10,17 +10,25 @@ const blanks = ascii_set(" \t")
 // The member's computer wants the night from the start of the round.
 pub data Ask { member: Member, night: Size, round: Size }
 
+// From the start of the round, it no longer does. This covers the asks of earlier rounds.
+pub type Withdrawal = Ask
+
 pub data Plan {
   names: List<Text>,        // The honest members, and then the liars.
   spans: List<List<Span>>,  // For each honest member.
   asks: List<Ask>,          // In the file's order.
-} where 1 <= spans.size <= names.size, every ask in asks { ask.member < spans.size }
+  withdrawals: List<Withdrawal> = [],
+}
+  where 1 <= spans.size <= names.size,
+    every ask in asks { ask.member < spans.size },
+    every withdrawal in withdrawals { withdrawal.member < spans.size }
 
 pub table Problem   | reason: LogLine {
-  unknown_statement | "a statement starts with member, liar or ask"
+  unknown_statement | "a statement starts with member, liar, ask or withdraw"
   bad_member        | "expected member NAME SPAN..., which may end with every N after a span"
   bad_liar          | "expected liar NAME"
   bad_ask           | "expected ask NAME NIGHT ROUND"
+  bad_withdrawal    | "expected withdraw NAME NIGHT ROUND"
   bad_name          | "a name is 1 to 20 ASCII letters"
   repeated_name     | "that name is already declared"
   bad_span          | "a span is FROM-TO or FROM-"
@@ -30,6 +38,7 @@ pub table Problem   | reason: LogLine {
   bad_night         | "a night is a whole number from 1 to 1,000,000,000"
   bad_period        | "the N of every N is a whole number from 1 to 1,000,000,000"
   liar_asks         | "a liar can't ask for a night"
+  liar_withdraws    | "a liar can't withdraw an ask"
   stranger_asks     | "no member has that name"
 }
 
@@ -52,7 +61,8 @@ data Declaration { at: Size, member: Member? }
 pub fn parse(text: Str) -> Plan {
   lines = text.lines()
   declared = find_declarations(lines)
-  var honest = List<Text>(), liars = List<Text>(), spans = List<List<Span>>(), asks = List<Ask>()
+  var honest = List<Text>(), liars = List<Text>(), spans = List<List<Span>>()
+  var asks = List<Ask>(), withdrawals = List<Withdrawal>()
   for at, line in lines {
     words = words_of(line)
     if words.is_empty() or words[0].starts_with("#") { continue }
@@ -63,14 +73,16 @@ pub fn parse(text: Str) -> Plan {
           spans.push(parse_spans(words[2..]))
         }
         ["liar", name] => liars.push(new_name(name, at, declared))
-        ["ask", name, night, round] => asks.push(Ask {
-          member: asker(name, declared),
-          night: parse_number(night, 1, :bad_night),
-          round: parse_number(round, 0, :bad_round),
-        })
+        ["ask", name, night, round] => {
+          asks.push(parse_ask(asker(name, declared, :liar_asks), night, round))
+        }
+        ["withdraw", name, night, round] => {
+          withdrawals.push(parse_ask(asker(name, declared, :liar_withdraws), night, round))
+        }
         ["member"] => fail Problem.bad_member
         ["liar", ..] => fail Problem.bad_liar
         ["ask", ..] => fail Problem.bad_ask
+        ["withdraw", ..] => fail Problem.bad_withdrawal
         else => fail Problem.unknown_statement
       }
     } catch problem {
@@ -79,7 +91,7 @@ pub fn parse(text: Str) -> Plan {
   }
 
   if honest.is_empty() { fail PlanError.no_honest_member }
-  Plan { names: honest + liars, spans, asks }
+  Plan { names: honest + liars, spans, asks, withdrawals }
 }
 
 fn words_of(line: Str) -> List<Str> { line.split_in(blanks).filter(word => not word.is_empty()) }
@@ -115,9 +127,17 @@ fn new_name(name: Str, at: Size, declared: Map<Text, Declaration>) -> Text {
   name
 }
 
-fn asker(name: Str, declared: Map<Text, Declaration>) -> Member {
+fn asker(name: Str, declared: Map<Text, Declaration>, if_liar: Problem) -> Member {
   declaration = look_up(name, declared) else fail Problem.stranger_asks
-  declaration.member else fail Problem.liar_asks
+  declaration.member else fail if_liar
+}
+
+fn parse_ask(member: Member, night: Str, round: Str) -> Ask {
+  Ask {
+    member,
+    night: parse_number(night, 1, :bad_night),
+    round: parse_number(round, 0, :bad_round),
+  }
 }
 
 fn parse_spans(words: [Str]) -> List<Span> {

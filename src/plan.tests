@@ -11,6 +11,16 @@ test "honest members take the first places, and names match whatever their case"
   }
 }
 
+test "a withdrawal is read as an ask is, wherever its line is and whatever it covers" {
+  most = 1_000_000_000
+  parsed = parse("withdraw TOM {most} 0\nmember withdraw\nmember Tom\nwithdraw withdraw 1 {most}")
+  expect parsed.asks == []
+    and parsed.withdrawals == [
+      Withdrawal { member: 1, night: most, round: 0 },
+      Withdrawal { member: 0, night: 1, round: most },
+    ]
+}
+
 test "blank lines, comments, tabs, CR LF and a byte-order mark change nothing" {
   expect parse("\u{feff}#x\r\n \t\r\n\t member\t\tRosa  0-1 \r\n  # member Tom\n#member Ula\n")
     == parse("member Rosa 0-1")
@@ -59,7 +69,13 @@ test "anything else is a bad line" {
     (:bad_night, ["ask Rosa 0 1", "ask Rosa +1 1", "ask Rosa 1.0 1", "ask Rosa 1000000001 1"]),
     (:bad_period, ["member Tom 0-1 every 0", "member Tom 0-1 every 1000000001"]),
     (:liar_asks, ["ask Zed 1 1"]),
-    (:stranger_asks, ["ask Tom 1 1"]),
+    (:stranger_asks, ["ask Tom 1 1", "withdraw Tom 1 1"]),
+    (:liar_withdraws, ["withdraw Zed 1 1"]),
+    (:unknown_statement, ["Withdraw Rosa 1 1"]),
+    (:bad_withdrawal, ["withdraw", "withdraw Rosa 1", "withdraw Rosa 1 1 1"]),
+    (:bad_name, ["withdraw R0sa 1 1"]),
+    (:bad_night, ["withdraw Rosa 0 1", "withdraw Rosa 1000000001 1"]),
+    (:bad_round, ["withdraw Rosa 1 -1", "withdraw Rosa 1 1000000001"]),
   ]
   for (problem, lines) in cases {
     for line in lines {
@@ -80,6 +96,6 @@ test error_in {
 }
 
 test "any lines of a plan's words are read or refused, and never panic" (lines: List<List<u8>>) {
-  words = ["member", "liar", "ask", "every", "a", "A", "b", "0", "1", "0-", "1:2-3", "-", ":", "#"]
+  words = "member liar ask withdraw every a A b 0 1 0- 1:2-3 - : #".words().list()
   _ = error_in(lines.map(line => line.map(at => words[at % words.size]).join(" ")).join("\n"))
 }
