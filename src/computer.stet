@@ -45,6 +45,8 @@ pub fn Computer.new(member: Member, members: Size, lottery: Lottery) -> Computer
 
 pub fn Computer.request(edit self, night: Size) { @node.request(night) }
 
+pub fn Computer.withdraw(edit self, night: Size) { @node.withdraw(night) }
+
 // It's only called at the ticks when the computer is on.
 pub fn Computer.tick(edit self, now: Size, inbox: [Frozen<Packet>]) -> Packet {
   proved require round_of(now) == @round and now >= @node.next_time

@@ -89,10 +89,14 @@ pub fn Node.new(member: Member, members: Size, lottery: Lottery) -> Node {
   Node { member, lottery, standing: Standing.new(), tally: Tally.new(members) }
 }
 
-// The node proposes this night until it's decided who has it.
+// The node proposes this night until it's decided who has it, or it's withdrawn.
 pub fn Node.request(edit self, night: Size) {
   if not @standing.decided.is_booked(night) { @wishes.push_unique(night) }
 }
+
+// The node adds this night to no more proposals. Its logs stay as they are, since others may have
+// decided a booking that it has already proposed.
+pub fn Node.withdraw(edit self, night: Size) { @wishes.retain(wish => wish != night) }
 
 // Runs the node for one tick, and returns what it sends to every member, itself included. A
 // sleeping node isn't called, and loses its mail. It finds out that it slept from the gap in `now`.

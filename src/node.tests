@@ -151,6 +151,18 @@ test "a node still proposes while its only wish is in its candidate, but not dec
   expect node.deliver(at(2, 0), Packet {}) == proposal_of("a", 2, 0)
 }
 
+test "a node adds no withdrawn night, but keeps one that's in its candidate" {
+  var node = new_node()
+  for night in "abc".bytes { node.request(night) }
+  _ = node.deliver(at(1, 35), Packet { vote: vote_for("a", 1, 3) })
+  _ = node.idle(at(1, 36), at(2, 0))
+  for night in "abx".bytes { node.withdraw(night) }
+  expect node.tick(at(2, 0), []) == proposal_of("ac", 2, 0)
+
+  node.withdraw('c')
+  expect node.deliver(at(3, 0), Packet {}).is_empty()
+}
+
 test "every member wins its share of lotteries" {
   var wins = [0; 5]
   for round in 0..1000 { wins[by_falling_ticket(round)[0]] += 1 }

@@ -268,6 +268,13 @@ fn end_round(edit computers: List<Computer>) {
 
 fn Village.make_wishes(edit self) {
   if @scenario.plan is some(plan) {
+    // These come first, since they don't cover an ask in the same round.
+    for withdrawal in plan.withdrawals {
+      if withdrawal.round == @next_round {
+        @computers[withdrawal.member].withdraw(withdrawal.night)
+      }
+    }
+
     for ask in plan.asks {
       if ask.round == @next_round { @computers[ask.member].request(ask.night) }
     }

@@ -288,3 +288,45 @@ test "a seed gives each place of a plan the ticket that it has without one" (see
   expect planned[1].round.seats[0].standing.decided.bookings[0].member
     == drawn[1].round.seats[0].standing.decided.bookings[0].member
 }
+
+test "a withdrawal covers only its member's earlier asks, and a new ask goes to the back" {
+  lines =
+    "ask A 7 2\nwithdraw A 7 2\nask A 7 0\nask A 8 1\nask A 9 1\nwithdraw A 9 4\nwithdraw B 8 2"
+  expect play_plan("member A 3-\nmember B\n{lines}", 4)[4].nights(0) == [8, 7]
+}
+
+// The nights that the plan has a member want in a round, in the order of asking.
+fn wanted_by(member: Member, round: Size, planned: plan.Plan) -> List<Size> {
+  var nights = List<Size>()
+  for ask in planned.asks.sorted_by(ask => ask.round) {
+    is_withdrawn = planned.withdrawals.any(it => {
+      it.member == member and it.night == ask.night and ask.round < it.round <= round
+    })
+
+    if ask.member == member and ask.round <= round and not is_withdrawn {
+      nights.push_unique(ask.night)
+    }
+  }
+
+  nights
+}
+
+test "a computer wants just the undecided nights of the asks that stand, asleep or not" (
+  seed: u64,
+) {
+  var rng = random.new(seed), text = "member A 0-\nmember B 4-\nmember C 0-1 every 3\n"
+  for _ in 0..30 {
+    keyword = if rng.chance(0.6) { "ask" } else { "withdraw" }
+    text.add("{keyword} {Char(u8(65 + rng.below(3)))} {rng.between(1, 4)} {rng.below(7)}\n")
+  }
+
+  planned = plan.parse(text)
+  var village = Village.new(Scenario { seed }.with_plan(planned))
+  for round in 0..7 {
+    _ = village.play_round()
+    for member, computer in village.computers {
+      expect computer.node.wishes == wanted_by(member, round, planned)
+        .filter(night => not computer.node.standing.decided.is_booked(night))
+    }
+  }
+}
