@@ -456,3 +456,224 @@ test "a sleeper is answered from its log, but not for an ask after the last roun
     expect run_plan(plan, "--rounds 4").stdout.ends_with(ending)
   })
 }
+
+test "a withdrawal during sleep frees the night for a neighbor" with scenarios {
+  plan = """
+    member Rosa 2-
+    member Tom 0-
+    ask Rosa 14 1
+    withdraw Rosa 14 2
+    ask Tom 14 4
+    """
+  expected = """
+    2 members, 0 lying, seed 1
+    # voted   o on, but didn't vote   . asleep   ? liar   x liar caught voting twice
+    Then come the honest votes, and the length of the log that listeners hold at each grade.
+
+    round  RT  honest  candidate    locked   decided  newly decided
+        1  .#       1          0         0         0
+        2  o#       1          0         0         0
+        3  ##       2          0         0         0
+        4  ##       2          1         1         1  night 14 for Tom
+        5  ##       2          1         1         1
+
+    The longest decided log has 1 booking after 5 rounds.
+    Rounds without a majority of all members: 2.
+    Rounds that broke an assumption: none.
+    All decided logs agree.
+
+    Longest decided log:
+      night 14 for Tom
+    Requests:
+      Rosa, night 14: withdrawn in round 2
+      Tom, night 14: booked in round 4
+
+    """
+  with_tool(() => {
+    expect run_plan(plan, "--rounds 5") == CommandResult { stdout: expected }
+  })
+}
+
+test "a withdrawal leaves the member's other nights wanted, wherever its line is" with scenarios {
+  plan = """
+    withdraw ROSA 15 2
+    member Rosa 0-
+    member Tom 0-
+    ask Tom 14 1
+    ask Rosa 15 1
+    ask Rosa 16 1
+    ask Tom 15 3
+    """
+  expected = """
+    2 members, 0 lying, seed 1
+    # voted   o on, but didn't vote   . asleep   ? liar   x liar caught voting twice
+    Then come the honest votes, and the length of the log that listeners hold at each grade.
+
+    round  RT  honest  candidate    locked   decided  newly decided
+        1  ##       2          1         1         1  night 14 for Tom
+        2  ##       2          2         2         2  night 16 for Rosa
+        3  ##       2          3         3         3  night 15 for Tom
+        4  ##       2          3         3         3
+
+    The longest decided log has 3 bookings after 4 rounds.
+    Rounds without a majority of all members: 0.
+    Rounds that broke an assumption: none.
+    All decided logs agree.
+
+    Longest decided log:
+      night 14 for Tom
+      night 16 for Rosa
+      night 15 for Tom
+    Requests:
+      Tom, night 14: booked in round 1
+      Rosa, night 15: withdrawn in round 2
+      Rosa, night 16: booked in round 2
+      Tom, night 15: booked in round 3
+
+    """
+  with_tool(() => {
+    expect run_plan(plan, "--rounds 4") == CommandResult { stdout: expected }
+  })
+}
+
+test "a withdrawal covers every earlier ask, and one in its own round is new" with scenarios {
+  plan = """
+    member Rosa 3-
+    member Tom 0-
+    ask Rosa 7 0
+    ask Rosa 8 1
+    ask Rosa 7 1
+    ask Rosa 7 2
+    withdraw Rosa 7 2
+    """
+  expected = """
+    2 members, 0 lying, seed 1
+    # voted   o on, but didn't vote   . asleep   ? liar   x liar caught voting twice
+    Then come the honest votes, and the length of the log that listeners hold at each grade.
+
+    round  RT  honest  candidate    locked   decided  newly decided
+        1  .#       1          0         0         0
+        2  .#       1          0         0         0
+        3  o#       1          0         0         0
+        4  ##       2          2         2         2  night 8 for Rosa, night 7 for Rosa
+        5  ##       2          2         2         2
+
+    The longest decided log has 2 bookings after 5 rounds.
+    Rounds without a majority of all members: 3.
+    Rounds that broke an assumption: none.
+    All decided logs agree.
+
+    Longest decided log:
+      night 8 for Rosa
+      night 7 for Rosa
+    Requests:
+      Rosa, night 7: withdrawn in round 2
+      Rosa, night 8: booked in round 4
+      Rosa, night 7: withdrawn in round 2
+      Rosa, night 7: booked in round 4
+
+    """
+  with_tool(() => {
+    expect run_plan(plan, "--rounds 5") == CommandResult { stdout: expected }
+  })
+}
+
+test "the earliest withdrawal counts, unless the ask was lost or the run is over" with scenarios {
+  plan = """
+    member Rosa 0-
+    member Tom 4-
+    member Ula 0-
+    member Wim
+    ask Rosa 14 1
+    ask Tom 14 1
+    ask Ula 14 2
+    ask Wim 5 1
+    ask Wim 6 1
+    withdraw Tom 14 4
+    withdraw Tom 14 3
+    withdraw Ula 14 3
+    withdraw Wim 5 5
+    withdraw Wim 6 6
+    withdraw Tom 5 2
+    """
+  expected = """
+    4 members, 0 lying, seed 1
+    # voted   o on, but didn't vote   . asleep   ? liar   x liar caught voting twice
+    Then come the honest votes, and the length of the log that listeners hold at each grade.
+
+    round  RTUW  honest  candidate    locked   decided  newly decided
+        1  #.#.       2          1         1         1  night 14 for Rosa
+        2  #.#.       2          1         1         1
+        3  #.#.       2          1         1         1
+        4  #o#.       2          1         1         1
+        5  ###.       3          1         1         1
+
+    The longest decided log has 1 booking after 5 rounds.
+    Rounds without a majority of all members: 4.
+    Rounds that broke an assumption: none.
+    All decided logs agree.
+
+    Longest decided log:
+      night 14 for Rosa
+    Requests:
+      Rosa, night 14: booked in round 1
+      Tom, night 14: withdrawn in round 3
+      Ula, night 14: lost to Rosa in round 2
+      Wim, night 5: withdrawn in round 5
+      Wim, night 6: waiting
+
+    """
+  with_tool(() => {
+    expect run_plan(plan, "--rounds 5") == CommandResult { stdout: expected }
+  })
+}
+
+// The report from the longest decided log on, without the headings.
+fn lists_for(plan: Str, options: Str) -> List<Text> {
+  (_, some(lists)) = run_plan(plan, options).stdout.cut_text("Longest decided log:\n")
+    else panic("a plan's report has the lists")
+  lists.lines().filter(line => line != "Requests:").map(line => copy line.trim())
+}
+
+test "a booking that's decided outlasts its withdrawal" with scenarios {
+  plan = "member Rosa 0-\nmember Tom 0-\nask Rosa 14 1\nwithdraw Rosa 14 2\nask Tom 14 3"
+  with_tool(() => {
+    expect lists_for(plan, "--rounds 4") == [
+      "night 14 for Rosa",
+      "Rosa, night 14: booked in round 1",
+      "Tom, night 14: lost to Rosa in round 3",
+    ]
+  })
+}
+
+test "a night that was decided while its asker slept is booked once their computer knows"
+    with scenarios {
+  plan = "member Rosa 0-1:5 4-\nmember Tom 0-\nask Rosa 14 1\nwithdraw Rosa 14 2\n"
+  with_tool(() => {
+    expect lists_for(plan, "--rounds 3")
+      == ["night 14 for Rosa", "Rosa, night 14: withdrawn in round 2"]
+    expect lists_for(plan + each("", "ask Rosa 14 5"), "--rounds 5")[..2]
+      == ["night 14 for Rosa", "Rosa, night 14: booked in round 4"]
+    expect lists_for(plan + "ask Rosa 14 3\nwithdraw Rosa 14 4", "--rounds 5")[1..]
+      == ["Rosa, night 14: withdrawn in round 2", "Rosa, night 14: booked in round 4"]
+  })
+}
+
+test "after a split, a withdrawn ask isn't DISPUTED, but a booking that stands is" with scenarios {
+  plan = """
+    member Rosa 0-2
+    member Tom 0-1 4-
+    ask Rosa 14 2
+    withdraw Rosa 14 3
+    ask Tom 14 2
+    withdraw Tom 14 3
+    ask Tom 14 4
+    """
+  with_tool(() => {
+    expect lists_for(plan, "--rounds 5")[1..] == [
+      "Rosa, night 14: booked in round 2, DISPUTED",
+      "Tom, night 14: withdrawn in round 3",
+      "Tom, night 14: booked in round 5, DISPUTED",
+    ]
+  })
+}

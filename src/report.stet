@@ -53,7 +53,8 @@ pub type Report {
 
 // It's none if the name to watch isn't an honest member's.
 pub fn Report.new(scenario: Scenario) -> Report? {
-  report = Report { scenario, requests: scenario.plan.map(plan => Requests.new(plan.asks)) }
+  requests = scenario.plan.map(plan => Requests.new(plan.asks, plan.withdrawals))
+  report = Report { scenario, requests }
   name = scenario.watch else return report
   for member in 0..scenario.honest() {
     if name_of(member, scenario).equals_no_case_ascii(name) {
@@ -238,13 +239,15 @@ pub fn Report.lists(self) -> List<Text> {
   for request in requests.all {
     asker = name_of(request.ask.member, @scenario)
     dispute = if requests.is_disputed(request) { ", DISPUTED" } else { "" }
-    lines.push("  {asker}, night {request.ask.night}: {status_of(request, @scenario)}{dispute}")
+    status = status_of(request, requests, @scenario)
+    lines.push("  {asker}, night {request.ask.night}: {status}{dispute}")
   }
 
   lines
 }
 
-fn status_of(request: Request, scenario: Scenario) -> Text {
+fn status_of(request: Request, requests: Requests, scenario: Scenario) -> Text {
+  if requests.withdrawn_in(request) is some(round) { return "withdrawn in round {round}" }
   answer = request.answer else return "waiting"
   if answer.holder == request.ask.member { return "booked in round {answer.round}" }
   "lost to {name_of(answer.holder, scenario)} in round {answer.round}"

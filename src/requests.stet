@@ -1,6 +1,7 @@
 // What became of each ask in a plan. A person is only told what their own computer has decided.
+import ./ask_index { AskIndex }
 import ./bookings { Booking, BookingLog, Member }
-import ./plan { Ask }
+import ./plan { Ask, Withdrawal }
 import ./village { Outcome, Village, agrees_until_marked }
 
 // Who has the night, and the round at whose end the asker could be told so.
@@ -10,6 +11,8 @@ pub data Request { ask: Ask, answer: Answer? = none }
 
 pub type Requests {
   pub readonly all: List<Request>,  // In the file's order.
+  asks: AskIndex,
+  withdrawals: AskIndex,
   latest: Outcome? = none,
   pub readonly seen: ProofOnly<List<Outcome>> = proof_only([]),  // Every round that was added.
 }
@@ -49,10 +52,14 @@ pub proof fn undisputed_until_marked(village: Village, requests: Requests, reque
   agrees_until_marked(village, village.history.size - 1, village.history.size - 1)
 }
 
-pub fn Requests.new(asks: [Ask]) -> Requests {
+pub fn Requests.new(asks: [Ask], withdrawals: [Withdrawal]) -> Requests {
   claim result.all.map(request => request.ask) == asks
 
-  Requests { all: asks.map(ask => Request { ask }) }
+  Requests {
+    all: asks.map(ask => Request { ask }),
+    asks: AskIndex.new(asks),
+    withdrawals: AskIndex.new(withdrawals),
+  }
 }
 
 // Takes the rounds in order.
@@ -89,10 +96,25 @@ fn answer_in(outcome: Outcome, ask: Ask) -> Answer? {
   Answer { holder: booking.member, round: outcome.number }
 }
 
+// The round of the withdrawal that the asker is told of, in place of any answer.
+pub fn Requests.withdrawn_in(self, request: Request) -> Size? {
+  Ask { member, night, round: asked } = request.ask
+  round = try @withdrawals.first_round(member, night, asked + 1)
+  if round > (try @latest).number { return none }
+  answer = request.answer else return round
+  if answer.round < round { return none }
+  if answer.holder != member { return round }
+
+  // A night that was already proposed can be decided after it's withdrawn, and is never taken back.
+  // Its holder has to be told so, either here or by a newer ask.
+  is_asked_again = @asks.first_round(member, night, round) is some(again) and again <= answer.round
+  if is_asked_again { round } else { none }
+}
+
 // Whether the asker's decided log, up to and including that night, conflicts with anyone's. A log
 // only grows, so that part of it is the same as when they were answered.
 pub fn Requests.is_disputed(self, request: Request) -> Bool {
-  if request.answer is none { return false }
+  if request.answer is none or @withdrawn_in(request) is not none { return false }
   last = @latest else panic("an answer comes from a round")
   log = decided_by(request.ask.member, last)
   at = log.bookings.find_where(it => it.night == request.ask.night)

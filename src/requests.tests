@@ -54,7 +54,7 @@ fn expected_for(ask: Ask, run: [Outcome]) -> (Answer?, Bool) {
 fn check_plan(seed: u64) -> List<Text> {
   scenario = draw_scenario(seed)
   asks = scenario.plan?.asks else panic("it has a plan")
-  var village = Village.new(scenario), requests = Requests.new(asks), kinds = List<Text>()
+  var village = Village.new(scenario), requests = Requests.new(asks, []), kinds = List<Text>()
   run = List.filled_by(rounds + 1, _ => village.play_round())
   for outcome in run[1..] { requests.add(outcome) }
 
