@@ -9,7 +9,7 @@ const names: List<Text> = ["A", "B", "C", "D", "E"]
 const rounds = 10
 
 // A small village whose members often want the same nights.
-fn draw_scenario(seed: u64) -> Scenario {
+fn draw_scenario(seed: u64, has_withdrawals: Bool) -> Scenario {
   var rng = random.new(seed), text = ""
   if rng.chance(0.5) { text.add("liar Y\n") }
   if rng.chance(0.2) { text.add("liar Z\n") }
@@ -29,6 +29,18 @@ fn draw_scenario(seed: u64) -> Scenario {
   }
 
   storms = if rng.chance(0.3) { 40 } else { 0 }
+  if has_withdrawals {
+    // Most fall close to an ask, and some are followed by a new one.
+    for ask in plan.parse(text).asks {
+      words = "{names[ask.member]} {ask.night}"
+      while rng.chance(0.5) {
+        round = max(ask.round + rng.between(-1, 3), 0)
+        text.add("withdraw {words} {round}\n")
+        if rng.chance(0.3) { text.add("ask {words} {round + rng.below(3)}\n") }
+      }
+    }
+  }
+
   Scenario { rounds, storms, seed }.with_plan(plan.parse(text))
 }
 
@@ -50,11 +62,32 @@ fn expected_for(ask: Ask, run: [Outcome]) -> (Answer?, Bool) {
   (none, false)
 }
 
+// The earliest withdrawal that covers the ask and falls within the run.
+fn first_covering(ask: Ask, withdrawals: [Withdrawal]) -> Size? {
+  withdrawals
+    .filter(it => it.member == ask.member and it.night == ask.night)
+    .map(it => it.round)
+    .filter(round => ask.round < round <= rounds)
+    .min()
+}
+
+// Whether an ask that was withdrawn in `round` keeps its answer, by the ticket and NOTES.md.
+fn keeps_answer(request: Request, round: Size, asks: [Ask]) -> Bool {
+  ask = request.ask
+  answer = request.answer else return false
+  if answer.holder != ask.member { return answer.round < round }
+  not asks.any(it => {
+    it.member == ask.member and it.night == ask.night and round <= it.round <= answer.round
+  })
+}
+
 // Runs a drawn plan, checks all that must hold, and returns the kinds of answer that were given.
-fn check_plan(seed: u64) -> List<Text> {
-  scenario = draw_scenario(seed)
-  asks = scenario.plan?.asks else panic("it has a plan")
-  var village = Village.new(scenario), requests = Requests.new(asks, []), kinds = List<Text>()
+fn check_plan(seed: u64, has_withdrawals: Bool = false) -> List<Text> {
+  scenario = draw_scenario(seed, has_withdrawals)
+  plan.Plan { asks, withdrawals, .. } = scenario.plan else panic("it has a plan")
+  var village = Village.new(scenario)
+  var requests = Requests.new(asks, withdrawals)
+  var kinds = List<Text>()
   run = List.filled_by(rounds + 1, _ => village.play_round())
   for outcome in run[1..] { requests.add(outcome) }
 
@@ -72,15 +105,39 @@ fn check_plan(seed: u64) -> List<Text> {
   is_marked = run[1..].any(outcome => outcome.breaches() != [])
   expect is_marked or audit.find_conflict(run[rounds].round) is none
   expect requests.all.map(request => request.ask) == asks
+
+  // Whatever was withdrawn, anyone whose computer has decided that they have the hall is told so.
+  for member, seat in run[rounds].round.seats {
+    for booking in seat.standing.decided.bookings.filter(it => it.member == member) {
+      expect requests.all.any(request => {
+        booking == Booking { member: request.ask.member, night: request.ask.night }
+          and request.answer?.holder == member
+          and requests.withdrawn_in(request) is none
+      })
+    }
+  }
+
   for request in requests.all {
     has_dispute = requests.is_disputed(request)
-    expect (request.answer, has_dispute) == expected_for(request.ask, run)
+    (answer, differs) = expected_for(request.ask, run)
+    expect request.answer == answer
+    if first_covering(request.ask, withdrawals) is some(round) {
+      if not keeps_answer(request, round, asks) {
+        expect requests.withdrawn_in(request) == round and not has_dispute
+        kinds.push(if answer?.holder == request.ask.member { "asked again" } else { "withdrawn" })
+        continue
+      }
+
+      kinds.push(if answer is some(it) and it.round < round { "too late" } else { "in flight" })
+    }
+
+    expect requests.withdrawn_in(request) is none and has_dispute == differs
     expect is_marked or not has_dispute
 
     kinds.push(if has_dispute { "disputed" } else if is_marked { "marked" } else { "unmarked" })
-    kinds.push(match request.answer {
+    kinds.push(match answer {
       none => "waiting"
-      some(answer) => if answer.holder == request.ask.member { "booked" } else { "lost" }
+      some(it) => if it.holder == request.ask.member { "booked" } else { "lost" }
     })
   }
 
@@ -88,12 +145,19 @@ fn check_plan(seed: u64) -> List<Text> {
 }
 
 test "under any plan, people are told just what their own computers decided" (seed: u64) {
-  _ = check_plan(seed)
+  _ = check_plan(seed, has_withdrawals: each(false, true))
 }
 
 test "the drawn plans reach every kind of answer" {
   kinds = List.filled_by(300, seed => check_plan(u64(seed))).flat_map(it => it)
   for kind in ["booked", "lost", "waiting", "disputed", "marked", "unmarked"] {
     expect kinds.count(it => it == kind) >= 50
+  }
+}
+
+test "the drawn withdrawals reach every kind of outcome" {
+  kinds = List.filled_by(600, seed => check_plan(u64(seed), true)).flat_map(it => it)
+  for kind in ["withdrawn", "asked again", "too late", "in flight"] {
+    expect kinds.count(it => it == kind) >= 10
   }
 }

@@ -23,3 +23,12 @@ grep -qxF '  Rosa, night 1000000000: booked in round 20000' out
 "$PROGRAM" --plan asks.txt --rounds 5000 > out
 test "$(grep -c '^  Rosa, night [0-9]*: booked in round 1$' out)" = 5000
 test "$(grep -c '^  Tom, night [0-9]*: waiting$' out)" = 3000
+
+# Tom asks for one night 100,000 times, and withdraws it as often, from the last round to the first.
+{
+  printf 'member Rosa 0-\nmember Tom\n'
+  seq 100000 -1 1 | sed 's/.*/ask Tom 14 &\nwithdraw Tom 14 &/'
+} > withdrawals.txt
+"$PROGRAM" --plan withdrawals.txt --rounds 100 > out
+test "$(grep -c '^  Tom, night 14: withdrawn in round [0-9]*$' out)" = 99
+test "$(grep -c '^  Tom, night 14: waiting$' out)" = 99901
