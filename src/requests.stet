@@ -11,7 +11,7 @@ pub data Request { ask: Ask, answer: Answer? = none }
 
 pub type Requests {
   pub readonly all: List<Request>,  // In the file's order.
-  asks: AskIndex,
+  asks: AskIndex,                   // It's only needed, and only filled, if something is withdrawn.
   withdrawals: AskIndex,
   latest: Outcome? = none,
   pub readonly seen: ProofOnly<List<Outcome>> = proof_only([]),  // Every round that was added.
@@ -57,7 +57,7 @@ pub fn Requests.new(asks: [Ask], withdrawals: [Withdrawal]) -> Requests {
 
   Requests {
     all: asks.map(ask => Request { ask }),
-    asks: AskIndex.new(asks),
+    asks: AskIndex.new(if withdrawals.is_empty() { [] } else { asks }),
     withdrawals: AskIndex.new(withdrawals),
   }
 }
