@@ -77,6 +77,10 @@ pub spec fn Node.holds(self, booking: Booking) -> Bool {
     or any _, proposal in @proposals { proposal.log.holds(booking) }
 }
 
+pub spec fn Node.may_propose(self, booking: Booking) -> Bool {
+  @standing.candidate.holds(booking) or (booking.member == @member and @wishes.has(booking.night))
+}
+
 // A voter caught backing two proposals supports neither, nor any other, in each grade that a node
 // takes once both votes have reached it. They can come in any packets, together or apart.
 pub proof fn two_votes_support_nothing(node: Node, a: Vote, b: Vote, grade: Grade) {
@@ -124,6 +128,13 @@ pub fn Node.tick(edit self, now: Size, inbox: [Frozen<Packet>]) -> Packet {
   claim if result.proposal is not none {
     any night in old @wishes { not (old @standing).decided.is_booked(night) }
   }
+
+  // All that a proposal adds to its candidate is its own wishes, and no tick gives it a new one.
+  claim if result.proposal is some(proposal) {
+    every booking in proposal.log.bookings { (old self).may_propose(booking) }
+  }
+
+  claim every night in @wishes { (old @wishes).has(night) }
 
   // Its logs change only at the end of a round that it heard all of, and by that round's tally.
   claim if now % ticks_per_round == last_tick and @awake_since <= now - last_tick {
@@ -242,7 +253,7 @@ fn Node.is_current(self, round: Size, sender: Member) -> Bool {
 }
 
 fn Node.propose(self) -> Proposal {
-  claim every booking in result.log.bookings { @holds(booking) }
+  claim every booking in result.log.bookings { @holds(booking) and @may_propose(booking) }
 
   var log = @standing.candidate
   for night in @wishes { log.book(Booking { member: @member, night }) }

@@ -23,6 +23,18 @@ pub data Plan {
     every ask in asks { ask.member < spans.size },
     every withdrawal in withdrawals { withdrawal.member < spans.size }
 
+// Whether the member has asked for the night by this round, and hasn't withdrawn it since.
+pub spec fn Plan.wants(self, member: Member, night: Size, round: Int) -> Bool {
+  any ask in @asks {
+    ask.member == member
+      and ask.night == night
+      and ask.round <= round
+      and every it in @withdrawals {
+        not (it.member == member and it.night == night and ask.round < it.round <= round)
+      }
+  }
+}
+
 pub table Problem   | reason: LogLine {
   unknown_statement | "a statement starts with member, liar, ask or withdraw"
   bad_member        | "expected member NAME SPAN..., which may end with every N after a span"

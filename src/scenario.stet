@@ -1,5 +1,5 @@
 // What can be chosen about a simulated run.
-import ./bookings { Booking }
+import ./bookings { Booking, Member }
 import ./plan { Plan }
 import ./timetable { delay_bound }
 
@@ -39,4 +39,10 @@ pub spec fn Scenario.allows(self, booking: Booking) -> Bool {
   planned = @plan else return true
   booking.member >= @honest()
     or any ask in planned.asks { ask.member == booking.member and ask.night == booking.night }
+}
+
+// Under a plan, a computer may only add a booking to a proposal while its owner wants the night.
+pub spec fn Scenario.may_add(self, member: Member, night: Size, round: Int) -> Bool {
+  planned = @plan else return true
+  planned.wants(member, night, round)
 }

@@ -66,6 +66,7 @@ pub type Village {
 
   // What the next round needs in order to keep those claims.
   claim holds_only_allowed(@computers, @liars, @network)
+  claim wish_as_planned(@computers, @next_round - 1, @scenario)
   claim are_in_step(@computers, @next_round, @network)
   claim @network.scenario == @scenario and @liars.scenario == @scenario
   claim @network.next_time == @next_round * ticks_per_round
@@ -130,8 +131,8 @@ pub fn Village.new(scenario: Scenario) -> Village {
 pub fn Village.play_round(edit self) -> Outcome {
   claim @history == old @history + [result] and result.number == old @history.size
 
-  @make_wishes()
   number = @next_round
+  make_wishes(number, @scenario, edit @computers, edit @rng)
   @next_round += 1
   @network.start_round()
   @liars.start_round()
@@ -143,6 +144,7 @@ pub fn Village.play_round(edit self) -> Outcome {
       and @liars.scenario == @scenario
     invariant are_in_step(@computers, number, @network) and are_waiting(@computers, before, now)
     invariant holds_only_allowed(@computers, @liars, @network)
+    invariant wish_as_planned(@computers, number, @scenario)
 
     @attendance.tick(now)
     play_tick(now, @attendance.is_awake, edit @computers, edit @liars, edit @network)
@@ -177,7 +179,9 @@ fn play_tick(
   proved require network.next_time == now and liars.scenario == network.scenario
   proved require are_in_step(computers, round, network)
   proved require holds_only_allowed(computers, liars, network)
+  proved require wish_as_planned(computers, round, network.scenario)
   claim holds_only_allowed(computers, liars, network)
+  claim wish_as_planned(computers, round, network.scenario)
   claim network.next_time == now + 1 and network.scenario == old network.scenario
   claim are_in_step(computers, round, network) and are_waiting(computers, old computers, now + 1)
 
@@ -214,6 +218,22 @@ fn take_turn(
   proved require network.next_time == now + 1 and computer.node.next_time <= now
   proved require is_in_step(computer, member, round, network)
   proved require every vote: Vote { is_in(inbox, vote) == network.brings(member, now, vote) }
+  proved require every night in computer.node.wishes {
+    network.scenario.may_add(member, night, round)
+  }
+
+  // It never adds a night to a proposal for an owner who has withdrawn it, and not asked again.
+  claim before Network.broadcast(_, _, _, outgoing) {
+    if outgoing.proposal is some(proposal) {
+      every booking in proposal.log.bookings {
+        (old computer).node.standing.candidate.holds(booking)
+          or (booking.member == member
+            and (old network).scenario.may_add(member, booking.night, round))
+      }
+    }
+  }
+
+  claim every night in computer.node.wishes { (old computer).node.wishes.has(night) }
   claim is_in_step(computer, member, round, network) and network.adds_to(old network)
   claim computer.last_seat == old computer.last_seat
   claim old computer.vote is none or computer.vote == old computer.vote
@@ -266,17 +286,25 @@ fn end_round(edit computers: List<Computer>) {
   for edit computer in computers { computer.end_round() }
 }
 
-fn Village.make_wishes(edit self) {
-  if @scenario.plan is some(plan) {
+fn make_wishes(round: Size, scenario: Scenario, edit computers: List<Computer>, edit rng: Rng) {
+  proved require wish_as_planned(computers, round - 1, scenario)
+  claim wish_as_planned(computers, round, scenario)
+
+  if scenario.plan is some(plan) {
     // These come first, since they don't cover an ask in the same round.
-    for withdrawal in plan.withdrawals {
-      if withdrawal.round == @next_round {
-        @computers[withdrawal.member].withdraw(withdrawal.night)
+    for at, withdrawal in plan.withdrawals {
+      invariant wish_as_planned(computers, round - 1, scenario)
+      invariant every done in plan.withdrawals[..at] {
+        if done.round == round { not computers[done.member].node.wishes.has(done.night) }
       }
+
+      if withdrawal.round == round { computers[withdrawal.member].withdraw(withdrawal.night) }
     }
 
     for ask in plan.asks {
-      if ask.round == @next_round { @computers[ask.member].request(ask.night) }
+      invariant wish_as_planned(computers, round, scenario)
+
+      if ask.round == round { computers[ask.member].request(ask.night) }
     }
 
     return
@@ -284,9 +312,9 @@ fn Village.make_wishes(edit self) {
 
   // Without a plan, each villager wants one night at a time, which looks free on their own
   // computer.
-  for edit computer in @computers {
+  for edit computer in computers {
     if computer.node.wishes.is_empty() {
-      computer.request(draw_free_night(computer.node.standing.decided, edit @rng))
+      computer.request(draw_free_night(computer.node.standing.decided, edit rng))
     }
   }
 }
