@@ -54,6 +54,10 @@ pub proof fn undisputed_until_marked(village: Village, requests: Requests, reque
 
 pub fn Requests.new(asks: [Ask], withdrawals: [Withdrawal]) -> Requests {
   claim result.all.map(request => request.ask) == asks
+  claim every it: Withdrawal {
+    result.withdrawals.has(it.member, it.night, it.round) == withdrawals.has(it)
+      and if result.asks.has(it.member, it.night, it.round) { asks.has(it) }
+  }
 
   Requests {
     all: asks.map(ask => Request { ask }),
@@ -96,8 +100,37 @@ fn answer_in(outcome: Outcome, ask: Ask) -> Answer? {
   Answer { holder: booking.member, round: outcome.number }
 }
 
+// Whether the run has reached a withdrawal in this round that covers the ask.
+spec fn Requests.covers(self, ask: Ask, round: Size) -> Bool {
+  @latest is some(last)
+    and ask.round < round <= last.number
+    and @withdrawals.has(ask.member, ask.night, round)
+}
+
 // The round of the withdrawal that the asker is told of, in place of any answer.
 pub fn Requests.withdrawn_in(self, request: Request) -> Size? {
+  // It's the earliest withdrawal that covers the ask, and no earlier answer is taken back.
+  claim if result is some(round) {
+    @covers(request.ask, round)
+      and (request.answer?.round else round) >= round
+      and every earlier in 0..round { not @covers(request.ask, earlier) }
+  }
+
+  // A covered ask only keeps an answer that came before the withdrawal, or that gives it the night.
+  claim every round: Size {
+    if @covers(request.ask, round) and result is none {
+      request.answer is some(answer)
+        and (answer.round < round or answer.holder == request.ask.member)
+    }
+  }
+
+  // Nor is a booking hidden, unless its holder had asked again by the time that it was decided.
+  claim if result is some(round) and request.answer is some(answer) {
+    answer.holder != request.ask.member or any again in round..=answer.round {
+      @asks.has(request.ask.member, request.ask.night, again)
+    }
+  }
+
   Ask { member, night, round: asked } = request.ask
   round = try @withdrawals.first_round(member, night, asked + 1)
   if round > (try @latest).number { return none }
@@ -114,6 +147,8 @@ pub fn Requests.withdrawn_in(self, request: Request) -> Size? {
 // Whether the asker's decided log, up to and including that night, conflicts with anyone's. A log
 // only grows, so that part of it is the same as when they were answered.
 pub fn Requests.is_disputed(self, request: Request) -> Bool {
+  claim if @withdrawn_in(request) is not none { not result }
+
   if request.answer is none or @withdrawn_in(request) is not none { return false }
   last = @latest else panic("an answer comes from a round")
   log = decided_by(request.ask.member, last)
