@@ -55,6 +55,9 @@ statement on each line:
   every N rounds.
 - `liar NAME` is one of the gang.
 - `ask NAME NIGHT ROUND` has that member's computer want the night from the start of that round.
+- `withdraw NAME NIGHT ROUND` has it stop wanting the night from the start of that round, even if
+  it's asleep. That covers the member's asks for the night from earlier rounds. An ask in the same
+  round or a later one is new.
 
 A name is 1 to 20 ASCII letters, and matches in any case. Numbers go up to 1,000,000,000. A bad plan
 is refused with the number of its first bad line. After the summary, the run above ends with:
@@ -69,6 +72,15 @@ is refused with the number of its first bad line. After the summary, the run abo
 Each ask is answered in the first round, from the asking on, at whose end the asker's own decided log
 holds the night. `, DISPUTED` is added if that log, up to and including the night, conflicts with any
 honest member's final one.
+
+An ask that's covered by a withdrawal reads `withdrawn in round 3`, with the earliest such round, and
+is never DISPUTED. One that was lost in an earlier round keeps its `lost to` line. A withdrawal after
+the run's last round does nothing.
+
+**A withdrawal can come too late.** A decided booking is never taken back, and a night that was
+proposed before it was withdrawn can still be decided. Then the member has the hall, and once their
+own computer has decided so, the ask reads `booked`. If they had asked again by then, it's the new
+ask that does.
 
 Time grows with the square of the nights that are wanted at once: 100,000 take about 20 seconds.
 
@@ -118,9 +130,17 @@ without.
 - **Under a plan, no honest member gets a night that they didn't ask for,** in anyone's decided log
   and even after a marked round. That rests on the simulated liars, who are proved to make up no
   booking for an honest member. The nodes wouldn't notice if they did.
+- **A computer never adds a night to a proposal for an owner who has withdrawn it,** unless they've
+  asked again. Each booking in a proposal that it sends was in its candidate already, or is for an
+  ask that still stands (`take_turn` in src/village.stet).
 - **An ask is only answered from the asker's own decided log,** with the holder that it names and in
   the first round, from the asking on, in which it holds the night. An ask waits only if there's no
   such round. Wording that answer as "booked" or "lost" is only tested.
+- An ask only counts as withdrawn in the round of the earliest withdrawal that covers it, and is then
+  never DISPUTED. It keeps any answer from an earlier round. Otherwise a covered ask does count as
+  withdrawn, unless it's answered with the asker's own booking. Such a booking is never reported as
+  withdrawn unless they had asked again. That the new ask then reads `booked` and the old one
+  `withdrawn` is only tested, and so are the wording and handing the plan's withdrawals to the report.
 - **Nothing is DISPUTED until a round is marked.** That a real dispute is shown is only tested, and
   so is that main hands the report each round in turn.
 - The report has a line for each assumption that a round broke, and counts just those rounds. It has
@@ -134,7 +154,9 @@ are checked at run time, and a run can use up its memory.
 ## What's only tested
 - That nodes propose and read proposals, their choice among them, the lottery, and that the log
   keeps growing.
-- Reading a plan, and that its nights are wanted from the right round and proposed in order.
+- Reading a plan, and that its nights are wanted from the right round and proposed in order. That
+  includes that a withdrawal leaves the other wishes alone.
+- That a plan with no withdrawal, and a run with no plan, print what they used to.
 - That computers sleep, and messages are delayed, as the options or the plan ask. So it's only tested
   that a calm network leaves its rounds unmarked.
 - That each of the liars' five tricks sends what it should.
@@ -143,4 +165,4 @@ are checked at run time, and a run can use up its memory.
 
 Beside the proofs, generated villages are checked round by round, against the gang and against liars
 who send any mix of messages at any tick, and the grading is checked against a plain count.
-Generated plans' hours and answers are checked against plain versions too.
+Generated plans' hours, wishes and answers are checked against plain versions too.
