@@ -107,55 +107,65 @@ src/village.stet. Plans are read in src/plan.stet, and their asks are answered i
 NOTES.md has the choices made where SPEC.md is silent.
 
 ## What's proved
-These hold for any number of members and rounds, any pattern of sleep and any delays, with a plan or
-without.
+These hold for any number of members and rounds, any pattern of sleep and any delays. A *marked*
+round is one that the report calls BROKEN.
 
-- **Decided logs never conflict until a round is marked.** That's proved of the real nodes on the
-  simulated network (`agrees_until_marked` in src/village.stet). It has three parts: nodes keep the
-  rules (src/computer.stet), votes and echoes reach every listener in time unless a late message
-  marks the round (src/proofs/village.stet), and such a run agrees (src/safety.stet). All that it
-  needs of the liars is that they forge no honest vote, which is proved of the simulated ones.
+In every run:
+- **Decided logs never conflict until a round is marked** (`agrees_until_marked` in
+  src/village.stet). One marked round ends this guarantee for the rest of the run, and a round in
+  which nobody votes is marked. The proof is of the real nodes on the simulated network. It lets the
+  liars send anything but a forged honest vote, and the simulated ones are proved to forge none.
 - If all the honest votes of an unmarked round start with the same bookings, every listener decides
-  those, however low the turnout, unless it has already decided against them. That the votes go to a
-  longer log, so that something new is decided, is only tested.
-- A node tallies every vote that it receives from a member for the current round of voting, first
-  hand or as an echo. It echoes each one that changes its tally, and makes up none.
-- Once two different votes from a voter have reached a node, that voter supports nothing in the
-  grades that the node takes from then on in that round. A grade that was taken before stands.
+  those, however low the turnout, unless it has already decided against them.
+- A node tallies every member's vote for the current round that reaches it, first hand or as an echo.
+  It echoes each one that changes its tally, and makes up none.
+- Once a node has two different votes from a voter, that voter supports nothing in the grades that
+  the node has yet to take in that round.
 - A node never votes unless it has been awake since the previous round began, and it only votes for
   a log that extends its lock.
-- A node never takes back a decided booking, even in a broken round, and no log gives a night away
-  twice.
+- A node never takes back a decided booking, even in a marked round, and no one log gives a night
+  away twice.
 - A node never proposes unless it wants a night that isn't in its own decided log.
-- **Under a plan, no honest member gets a night that they didn't ask for,** in anyone's decided log
-  and even after a marked round. That rests on the simulated liars, who are proved to make up no
-  booking for an honest member. The nodes wouldn't notice if they did.
+- The report has a line for each assumption that a round broke, and counts just those rounds. It also
+  has a line for the first round in which two decided logs conflict.
+
+Under a plan:
+- **No honest member gets a night that they never asked for,** even after a marked round. This relies
+  on the simulated liars, who are proved to make up no booking for an honest member. The nodes
+  wouldn't notice if they did.
 - **A computer never adds a night to a proposal for an owner who has withdrawn it,** unless they've
-  asked again. Each booking in a proposal that it sends was in its candidate already, or is for an
-  ask that still stands (`take_turn` in src/village.stet).
-- **An ask is only answered from the asker's own decided log,** with the holder that it names and in
-  the first round, from the asking on, in which it holds the night. An ask waits only if there's no
-  such round. Wording that answer as "booked" or "lost" is only tested.
-- An ask only counts as withdrawn in the round of the earliest withdrawal that covers it, and is then
-  never DISPUTED. It keeps any answer from an earlier round. Otherwise a covered ask does count as
-  withdrawn, unless it's answered with the asker's own booking. Such a booking is never reported as
-  withdrawn unless they had asked again. That the new ask then reads `booked` and the old one
-  `withdrawn` is only tested, and so are the wording and handing the plan's withdrawals to the report.
-- **Nothing is DISPUTED until a round is marked.** That a real dispute is shown is only tested, and
-  so is that main hands the report each round in turn.
-- The report has a line for each assumption that a round broke, and counts just those rounds. It has
-  a line for the first round in which two decided logs differ at a position, and remembers that
-  round. The wording of those lines, printing them and the exit code are only tested.
+  asked again (`take_turn` in src/village.stet). That doesn't make the night free. If it was proposed
+  before, it can still be decided, since liars can propose it again, and so can any computer whose
+  candidate holds it, even the owner's.
+- **An ask is only answered from the asker's own decided log.** The answer gives the night's holder,
+  and the first round, from the asking on, in which that log holds the night. An ask waits only if
+  there's no such round.
+- An ask counts as withdrawn only in the round of the earliest withdrawal that covers it, and is then
+  never DISPUTED. Every covered ask counts so, except that:
+  - one that was answered before that round keeps its answer;
+  - one that the asker's own computer decides in their favor keeps that answer, if they hadn't asked
+    again by then. What happens if they had is only tested.
+
+  So `withdrawn` doesn't guarantee that the member is rid of the night: others may have decided it.
+- **Nothing is DISPUTED until a round is marked.**
+
+**It isn't proved that anything new is ever decided.** After a marked round, a village can stop
+deciding for good, even though its logs agree and no more rounds are marked. REVIEWS.md has a case.
 
 The proofs stop at the simulator's edge: clocks agree, and a signature is just a rule that the liars
-keep. They cover the calls that return. Indexes and arithmetic that the compiler doesn't prove safe
-are checked at run time, and a run can use up its memory.
+keep. Nor do they rule out a crash. Some indexes and arithmetic are only checked at run time, and a
+run can use up its memory.
 
 ## What's only tested
 - That nodes propose and read proposals, their choice among them, the lottery, and that the log
-  keeps growing.
+  grows in the villages that were tried.
 - Reading a plan, and that its nights are wanted from the right round and proposed in order. That
   includes that a withdrawal leaves the other wishes alone.
+- That the report is given every round, ask and withdrawal, and the wording and printing of all its
+  lines, including `booked`, `lost to`, `withdrawn` and DISPUTED. Also the exit code.
+- That a real dispute is shown as DISPUTED.
+- That if a member withdraws, asks again and then gets the night, the new ask reads `booked` and the
+  old one `withdrawn`.
 - That a plan with no withdrawal, and a run with no plan, print what they used to.
 - That computers sleep, and messages are delayed, as the options or the plan ask. So it's only tested
   that a calm network leaves its rounds unmarked.
