@@ -677,3 +677,12 @@ test "after a split, a withdrawn ask isn't DISPUTED, but a booking that stands i
     ]
   })
 }
+
+test "a village whose logs agree decides again after rounds in which nobody voted" with scenarios {
+  (night, answer) = each((15, "booked in round"), (14, "lost to Rosa in round"))
+  plan = "member Rosa 0-1 3-\nmember Tom 3-\nask Rosa 14 1\nask Tom {night} 5\n"
+  with_tool(() => {
+    lines = lists_for(plan + each("", "member Ula 0-1 3-\nmember Wim 3-"), "--rounds 40")
+    expect lines[lines.size - 1].starts_with("Tom, night {night}: {answer}")
+  })
+}
