@@ -22,7 +22,10 @@
 10. Without `--plan`, a seed's run prints what it did before there were plans.
 11. A computer never adds a night to a proposal for an owner who has withdrawn it, unless they've
     asked again.
-12. A plan with no withdrawal prints the report that it did before there were withdrawals.
+12. A plan with no withdrawal and no marked round prints the report that it did before there were
+    withdrawals. No computer proposes without wanting a night until a round has been marked.
+13. In a village with no liars, once everyone stays on and no message is late, no ask waits for ever
+    unless decided logs conflict, whatever rounds were marked before.
 
 ## Other rules
 - The required honest share is that, in every round, the honest nodes that vote outnumber all the
@@ -57,8 +60,11 @@
   fork decides until that overtakes, and then lists all the bookings in which the two differ.
 - Without a plan, each villager asks for one night at a time, and picks another once it's decided who
   has it. With one, they want only what it asks and hasn't withdrawn.
-- A computer proposes only while it wants a night that isn't in its own decided log. It still votes.
-  Its proposal adds all the wanted nights that are free, by the round of asking and then by line.
+- A proposal adds all the wanted nights that are free, by the round of asking and then by line. A
+  computer that wants none still votes. If it proposes, it adds nothing, and can win the lottery, so
+  others' asks may take a round or so longer after a marked round.
+- Those who missed a booking aren't made to wait for it. If they're most of the voters and one of
+  their proposals wins first, they decide against it, and the village splits.
 - A withdrawal sends no message and changes no log. A computer still builds on a candidate, and votes
   for a proposal, that already holds its owner's withdrawn night.
 - A plan's keywords are in lower case, and any of them can also be a name. A number is just digits,

@@ -91,7 +91,7 @@ agreement isn't guaranteed. Clocks agree, and signatures and the lottery are sim
 
 | Tick | What a node does |
 |-|-|
-| 0 | Proposes its candidate log, with its owner's bookings added, if it wants a night that it hasn't decided. |
+| 0 | Proposes its candidate log, with its owner's bookings added, if it wants a night that it hasn't decided, or is unheeded. |
 | 10 | Votes for the proposal with the best lottery ticket that extends its lock, or else for the lock. |
 | any | Echoes each voter's first vote, and a second one that differs, which catches that voter. |
 | 40 | Its **candidate** is the longest log with a majority, from the votes heard by tick 40. |
@@ -101,6 +101,10 @@ agreement isn't guaranteed. Clocks agree, and signatures and the lottery are sim
 A majority is more than half of the voters heard so far, and a vote also backs its log's prefixes.
 The widening windows leave time for echoes, so what one listener decides, every listener locks. Only
 listeners keep their grades, and only they propose and vote in the next round.
+
+A listener is *unheeded* if it has decided bookings that the round didn't give the votes for a lock.
+That takes a marked round, after which others may have missed them. By proposing them again, it lets
+the others catch up.
 
 The rules are in src/node.stet, src/tally.stet and src/standing.stet, and the simulator starts at
 src/village.stet. Plans are read in src/plan.stet, and their asks are answered in src/requests.stet.
@@ -125,7 +129,9 @@ In every run:
   a log that extends its lock.
 - A node never takes back a decided booking, even in a marked round, and no one log gives a night
   away twice.
-- A node never proposes unless it wants a night that isn't in its own decided log.
+- A node proposes only if it's unheeded, or wants a night that isn't in its own decided log. In
+  either case it does, if it's still on after listening through the round before, and its proposal
+  holds all that it has decided.
 - The report has a line for each assumption that a round broke, and counts just those rounds. It also
   has a line for the first round in which two decided logs conflict.
 
@@ -149,16 +155,17 @@ Under a plan:
   So `withdrawn` doesn't guarantee that the member is rid of the night: others may have decided it.
 - **Nothing is DISPUTED until a round is marked.**
 
-**It isn't proved that anything new is ever decided.** After a marked round, a village can stop
-deciding for good, even though its logs agree and no more rounds are marked. REVIEWS.md has a case.
+**It isn't proved that anything new is ever decided.** That depends on the lottery, and is only tested.
 
 The proofs stop at the simulator's edge: clocks agree, and a signature is just a rule that the liars
 keep. Nor do they rule out a crash. Some indexes and arithmetic are only checked at run time, and a
 run can use up its memory.
 
 ## What's only tested
-- That nodes propose and read proposals, their choice among them, the lottery, and that the log
-  grows in the villages that were tried.
+- That nodes read proposals, their choice among them, the lottery, and that the log grows in the
+  villages that were tried.
+- That with no liars, once everyone stays on and no message is late, every ask that stands is
+  answered unless decided logs conflict, whatever rounds were marked before.
 - Reading a plan, and that its nights are wanted from the right round and proposed in order. That
   includes that a withdrawal leaves the other wishes alone.
 - That the report is given every round, ask and withdrawal, and the wording and printing of all its

@@ -124,9 +124,18 @@ pub fn Node.tick(edit self, now: Size, inbox: [Frozen<Packet>]) -> Packet {
   // A node that's still listening doesn't propose either.
   claim if result.proposal is not none { @awake_since <= now - ticks_per_round }
 
-  // Nor does one that wants no night, since winning the lottery would waste the round.
+  // Nor does one that wants no night, since winning the lottery would waste the round, unless
+  // others may have missed what it decided.
   claim if result.proposal is not none {
-    any night in old @wishes { not (old @standing).decided.is_booked(night) }
+    (old @standing).is_unheeded
+      or any night in old @wishes { not (old @standing).decided.is_booked(night) }
+  }
+
+  // In either case it does propose, and passes on all that it has decided.
+  claim if now % ticks_per_round == propose_tick
+      and @awake_since <= now - ticks_per_round
+      and ((old @standing).is_unheeded or not (old @wishes).is_empty()) {
+    result.proposal is some(proposal) and proposal.log.extends((old @standing).decided)
   }
 
   // All that a proposal adds to its candidate is its own wishes, and no tick gives it a new one.
@@ -165,7 +174,7 @@ pub fn Node.tick(edit self, now: Size, inbox: [Frozen<Packet>]) -> Packet {
   tick = tick_of(now)
   var outbox = Packet { echoes: @read(inbox, now) }
   @mail = proof_only(@mail + [Mail { time: now, inbox }])
-  if tick == propose_tick and @may_take_part() and not @wishes.is_empty() {
+  if tick == propose_tick and @may_take_part() and @has_cause_to_propose() {
     outbox.proposal = @propose()
   }
 
@@ -192,6 +201,10 @@ fn Node.is_awake_since_round(self, round: Int) -> Bool { @awake_since <= round *
 
 // Only a node that heard all of the last round holds a lock that protects what was decided in it.
 fn Node.may_take_part(self) -> Bool { @is_awake_since_round(@round - 1) }
+
+// A node can't vote for a log that leaves out what it has decided. If half of the voters missed
+// that, every round is a tie until someone who holds it proposes it.
+fn Node.has_cause_to_propose(self) -> Bool { not @wishes.is_empty() or @standing.is_unheeded }
 
 // Returns the votes that were news, which have to be echoed.
 fn Node.read(edit self, inbox: [Frozen<Packet>], now: Size) -> List<Vote> {

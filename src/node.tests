@@ -144,6 +144,16 @@ test "a node that wants no night, or only one that it has decided, votes but doe
   expect node.idle(at(2, 1), at(3, 0)) == [vote_for("a", 2, 0)]
 }
 
+test "a node that wants no night proposes what it has decided, while too few voters back that" {
+  var node = new_node()
+  _ = node.deliver(at(1, 15), Packet { vote: vote_for("a", 1, 3) })
+  _ = node.deliver(at(2, 15), Packet { echoes: [vote_for("a", 2, 0), vote_for("b", 2, 3)] })
+  expect node.deliver(at(3, 0), Packet {}) == proposal_of("a", 3, 0)
+
+  _ = node.deliver(at(3, 15), Packet { vote: vote_for("a", 3, 3) })
+  expect node.deliver(at(4, 0), Packet {}).is_empty()
+}
+
 test "a node still proposes while its only wish is in its candidate, but not decided" {
   var node = new_node()
   node.request('a')

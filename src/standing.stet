@@ -7,6 +7,9 @@ pub type Standing {
   pub readonly candidate: BookingLog,  // The node builds its proposals on this.
   pub readonly lock: BookingLog,       // It only votes for logs that extend this.
   pub readonly decided: BookingLog,    // This is final.
+  // Whether it has decided bookings that the voters of the last round that it heard didn't back.
+  // That takes a marked round, after which others may have missed them.
+  pub readonly is_unheeded: Bool = false,
 }
   claim @candidate.extends(@lock) and @lock.extends(@decided)
 
@@ -35,14 +38,19 @@ pub fn Standing.after(self, tally: Tally) -> Standing {
   claim result.lock == result.decided or tally.has_majority(:locked, result.lock)
   claim result.candidate == result.lock or tally.has_majority(:candidate, result.candidate)
 
+  claim result.is_unheeded
+    == (result.decided.size() > 0 and not tally.has_majority(:locked, result.decided))
+
   // Every booking comes from an earlier decision, or from a vote that was heard.
   claim every booking: Booking {
     if result.candidate.holds(booking) { @decided.holds(booking) or tally.holds(booking) }
   }
 
   decided = adopt(tally.winner(:decided), @decided)
-  lock = adopt(tally.winner(:locked), decided)
-  Standing { candidate: adopt(tally.winner(:candidate), lock), lock, decided }
+  backed = tally.winner(:locked)
+  lock = adopt(backed, decided)
+  is_unheeded = decided.size() > 0 and not (backed is some(log) and log.extends(decided))
+  Standing { candidate: adopt(tally.winner(:candidate), lock), lock, decided, is_unheeded }
 }
 
 // While the assumptions hold, there's always a winner and it extends `surer`. When they don't, the
