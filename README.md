@@ -132,6 +132,9 @@ In every run:
 - A node proposes only if it's unheeded, or wants a night that isn't in its own decided log. In
   either case it does, if it's still on after listening through the round before, and its proposal
   holds all that it has decided.
+- Nobody is unheeded until a round is marked. With no liars, a listener whose decided log has gone
+  further than another listener's along the same bookings is unheeded, if no message was late in that
+  round.
 - The report has a line for each assumption that a round broke, and counts just those rounds. It also
   has a line for the first round in which two decided logs conflict.
 

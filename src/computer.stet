@@ -51,6 +51,11 @@ pub fn Computer.withdraw(edit self, night: Size) { @node.withdraw(night) }
 pub fn Computer.tick(edit self, now: Size, inbox: [Frozen<Packet>]) -> Packet {
   proved require round_of(now) == @round and now >= @node.next_time
 
+  // If it wants no night, it only proposes when the round before left it unheeded.
+  claim if result.proposal is not none and (old @node).wishes.is_empty() {
+    @last_seat.standing.is_unheeded
+  }
+
   @ticks_awake += 1
   packet = @node.tick(now, inbox)
   if packet.vote is some(vote) { @vote = vote.log }

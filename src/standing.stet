@@ -12,6 +12,7 @@ pub type Standing {
   pub readonly is_unheeded: Bool = false,
 }
   claim @candidate.extends(@lock) and @lock.extends(@decided)
+  claim if @is_unheeded { @decided.size() > 0 }
 
 pub fn Standing.new() -> Standing {
   empty = BookingLog.empty()

@@ -91,6 +91,15 @@ pub proof fn agrees_until_marked(village: Village, earlier: Size, later: Size) {
   safety.decided_logs_never_conflict(village.history[..=later].map(it => it.round), earlier, later)
 }
 
+// Until a round is marked, nobody is unheeded, so a computer that wants no night never proposes.
+pub proof fn heeded_until_marked(village: Village, last: Size) {
+  require last < village.history.size
+  require every at in 1..=last { village.history[at].keeps_assumptions() }
+  claim every seat in village.history[last].round.seats { not seat.standing.is_unheeded }
+
+  safety.everyone_is_heeded(village.history[..=last].map(it => it.round), last)
+}
+
 // In any unmarked round, even after marked ones, each listener decides a log that all the honest
 // votes extend, unless it has already decided against it. No turnout is needed.
 pub proof fn decides_when_unmarked(village: Village, at: Size, member: Member, log: BookingLog) {

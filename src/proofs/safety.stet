@@ -32,6 +32,26 @@ proof fn decision_is_locked(decider: Tally, other: Tally, log: BookingLog) {
   )
 }
 
+// With no liars, every vote comes in time for every grade. So the reverse holds too.
+proof fn lock_is_decided(round: Round, locker: Tally, other: Tally, log: BookingLog) {
+  require every seat in round.seats { not seat.is_liar }
+  require has_honest_votes(locker, round.seats), has_honest_votes(other, round.seats)
+  claim if locker.has_majority(:locked, log) { other.has_majority(:decided, log) }
+
+  count_at_most(
+    locker.ballots,
+    ballot => supports(ballot, :locked, log),
+    other.ballots,
+    ballot => supports(ballot, :decided, log),
+  )
+  count_at_most(
+    other.ballots,
+    ballot => is_heard_by(ballot, Grade.decided.taken_at),
+    locker.ballots,
+    ballot => is_heard_by(ballot, Grade.locked.taken_at),
+  )
+}
+
 // A log that all honest votes extend earns every grade, since the liars are too few to block it.
 proof fn honest_votes_win(round: Round, heard: Tally, grade: Grade, log: BookingLog) {
   require round.has_honest_share(), has_honest_votes(heard, round.seats)
