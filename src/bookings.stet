@@ -22,6 +22,8 @@ pub fn BookingLog.is_booked(self, night: Size) -> Bool {
 
 pub spec fn BookingLog.holds(self, booking: Booking) -> Bool { @bookings.has(booking) }
 
+pub fn BookingLog.has_at(self, at: Size, booking: Booking) -> Bool { @bookings.get(at) == booking }
+
 // Adds the booking at the end, unless its night is taken.
 pub fn BookingLog.book(edit self, booking: Booking) {
   claim @extends(old self)
@@ -52,6 +54,13 @@ pub fn BookingLog.extends(self, prefix: BookingLog) -> Bool {
   @bookings.starts_with(prefix.bookings)
 }
 
+// This is `==`, but it tells rivals apart without reading their history.
+pub fn BookingLog.is_same_as(self, other: BookingLog) -> Bool {
+  claim result == (self == other)
+
+  @size() == other.size() and @extends(other)
+}
+
 pub fn BookingLog.conflicts_with(self, other: BookingLog) -> Bool {
   // Two logs conflict exactly when they hold different bookings at the same position.
   claim result == any at in 0..min(@size(), other.size()) { @bookings[at] != other.bookings[at] }
@@ -59,9 +68,30 @@ pub fn BookingLog.conflicts_with(self, other: BookingLog) -> Bool {
   not @extends(other) and not other.extends(self)
 }
 
-// How many bookings the two logs start with before they differ, or one of them ends.
-pub fn BookingLog.shared_size(self, other: BookingLog) -> Size {
-  var size: Size = 0
-  while size < min(@size(), other.size()) and @bookings[size] == other.bookings[size] { size += 1 }
+// Whether both logs start with the same `size` bookings.
+pub spec fn BookingLog.shares(self, other: BookingLog, size: Int) -> Bool {
+  size <= min(@size(), other.size()) and every at in 0..size { @bookings[at] == other.bookings[at] }
+}
+
+// How many bookings the two logs start with before they differ, or one of them ends. It doesn't
+// read the first `known`, which they have to share.
+pub fn BookingLog.shared_size(self, other: BookingLog, known: Size = 0) -> Size {
+  proved require @shares(other, known)
+  claim known <= result and @shares(other, result) and not @shares(other, result + 1)
+
+  // Comparing a whole stretch at once is faster than going booking by booking.
+  var size = known, limit = min(@size(), other.size())
+  while size < limit {
+    invariant known <= size <= limit and @shares(other, size) and not @shares(other, limit + 1)
+    decreases limit - size
+
+    middle = (size + limit + 1) / 2
+    if @bookings[size..middle] == other.bookings[size..middle] {
+      size = middle
+    } else {
+      limit = middle - 1
+    }
+  }
+
   size
 }

@@ -21,4 +21,5 @@ test "a night goes to whoever booked it first" {
 test "two logs share what comes before their first difference" {
   expect log_of("abc").shared_size(log_of(each("ab", "abd", "abdc"))) == 2
   expect log_of("abc").shared_size(log_of(each("", "xbc"))) == 0
+  expect log_of("abcdefgh").shared_size(log_of("abcdexgh"), each(0, 2, 5)) == 5
 }

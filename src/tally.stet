@@ -90,67 +90,90 @@ pub fn Tally.winner(self, grade: Grade) -> BookingLog? {
     if @has_majority(grade, other) { result is some(log) and log.extends(other) }
   }
 
-  var longest = BookingLog.empty()
-  if not @has_majority(grade, longest) { return none }
+  // How often it compares the logs depends on the voters, and not on the bookings.
+  claim next_fork.calls.size <= @ballots.size
 
-  for at, ballot in @ballots {
-    invariant every other: BookingLog {
-      every done in 0..at {
-        if @has_majority(grade, other) and supports(@ballots[done], grade, other) {
-          other.size() <= longest.size()
-        }
-      }
+  turnout = @turnout(grade)
+  var votes = @votes(grade)
+  prove votes.size == backing(votes, BookingLog.empty())
+  prove @support(grade, BookingLog.empty()) <= turnout
+  if 2 * votes.size <= turnout { return none }
+
+  // It follows the majority from one fork to the next, until no branch has one. That reads each
+  // rival log about once, however many voted for it and however long ago it forked.
+  var rivals = without_repeats(votes), lead = votes[0], size: Size = 0
+  loop {
+    invariant size <= lead.size()
+    invariant votes.size <= turnout < 2 * votes.size
+    invariant every log: BookingLog { rivals.has(log) == votes.has(log) }
+    invariant rivals.has(lead) and every log in rivals { lead.shares(log, size) }
+    invariant @is_down_to(votes, grade, size)
+    invariant next_fork.calls.size + rivals.size <= @ballots.size
+    invariant every log in votes {
+      every booking in log.bookings { @holds(booking) }
     }
 
-    if ballot is some(heard) { longest = @lengthen(grade, longest, heard.log) }
-  }
+    decreases (1 << 56) - size
 
-  prove every other: BookingLog {
-    if @has_majority(grade, other) { longest.extends(other) }
-  } by {
-    majorities_agree(self, grade, longest, other)
-  }
+    fork = next_fork(lead, rivals, size)
+    lead = rivals.first_where(log => 2 * votes_like(log, fork, votes) > turnout) else {
+      proof last_fork_wins(self, grade, votes, lead.prefix(fork))
+      return lead.prefix(fork)
+    }
 
-  longest
+    next = lead.bookings[fork]
+    proof majority_is_followed(self, grade, votes, fork, next)
+    votes.retain(log => log.has_at(fork, next))
+    rivals.retain(log => log.has_at(fork, next))
+    size = fork + 1
+  }
 }
 
-// The longest prefix of `log` that has a majority, or `known` if none is longer than that.
-fn Tally.lengthen(self, grade: Grade, known: BookingLog, log: BookingLog) -> BookingLog {
-  proved require @has_majority(grade, known)
-  claim @has_majority(grade, result) and result.size() >= known.size()
-  claim every other: BookingLog {
-    if @has_majority(grade, other) and log.extends(other) { other.size() <= result.size() }
+// The log of each voter that counts for this grade.
+fn Tally.votes(self, grade: Grade) -> List<BookingLog> {
+  claim every log: BookingLog { backing(result, log) == @support(grade, log) }
+  claim result.size <= @ballots.size
+  claim every log in result {
+    every booking in log.bookings { @holds(booking) }
   }
 
-  // How often it counts the votes depends on the bookings in dispute, and not on those before them.
-  claim Tally.has_majority.calls.size <= 2 * max(log.size() - result.size(), 0) + 1
+  @ballots.filter_map(ballot => {
+    heard = try ballot
+    if supports(ballot, grade, heard.log) { heard.log } else { none }
+  })
+}
 
-  var longest = known, limit = log.size()
-  while longest.size() < limit {
-    // No prefix that's longer than `limit` has a majority.
-    invariant every other: BookingLog {
-      if @has_majority(grade, other) and log.extends(other) { other.size() <= limit }
-    }
+// Even a split village votes for only a few different logs.
+fn without_repeats(logs: [BookingLog]) -> List<BookingLog> {
+  claim result.size <= logs.size
+  claim every log: BookingLog { result.has(log) == logs.has(log) }
 
-    // Each miss rules out a booking, and the first hit leaves no more open than were ruled out.
-    invariant Tally.has_majority.calls.size <= log.size() - limit
-      or Tally.has_majority.calls.size + limit - longest.size() <= 2 * (log.size() - limit) + 1
+  var kept = List<BookingLog>()
+  for at, log in logs {
+    invariant kept.size <= at
+    invariant every it: BookingLog { kept.has(it) == logs[..at].has(it) }
 
-    // Voters seldom dispute more than the last few bookings. So it tries the whole log, then steps
-    // back twice as far each time, and only halves the range once that's the shorter step.
-    ruled_out = log.size() - limit
-    trial = log.prefix(max(limit - ruled_out, (longest.size() + limit + 1) / 2))
-    if @has_majority(grade, trial) {
-      longest = trial
-    } else {
-      // A longer log has no more supporters, which is why a binary search works.
-      prove every other: BookingLog {
-        if other.extends(trial) { not @has_majority(grade, other) }
-      }
-
-      limit = trial.size() - 1
-    }
+    if not kept.any(it => it.is_same_as(log)) { kept.push(log) }
   }
 
-  longest
+  kept
+}
+
+// How many bookings all the rivals share with `lead`, given that they share the first `known`.
+fn next_fork(lead: BookingLog, rivals: [BookingLog], known: Size) -> Size {
+  proved require known <= lead.size()
+  proved require every log in rivals { lead.shares(log, known) }
+  claim known <= result <= lead.size()
+  claim every log in rivals { lead.shares(log, result) }
+  claim result == lead.size() or any log in rivals { not lead.shares(log, result + 1) }
+
+  var size = lead.size()
+  for log in rivals { size = min(size, lead.shared_size(log, known)) }
+  size
+}
+
+// How many of the votes have the same booking as `log` at that place. It's 0 if `log` has none.
+fn votes_like(log: BookingLog, at: Size, votes: [BookingLog]) -> Size {
+  booking = log.bookings.get(at) else return 0
+  votes.count(vote => vote.has_at(at, booking))
 }

@@ -53,6 +53,19 @@ test "voters who split still agree on what their logs share" {
   expect tally_of([]).winner(each(Grade.all)) is none
 }
 
+test "the majority is followed through several forks, and those who left it don't count again" {
+  tally = tally_of([
+    (0, "xbcde", 11),
+    (1, "ax", 11),
+    (2, "abcdf", 11),
+    (3, "abcde", 11),
+    (4, "abcde", 11),
+    (5, "abcde", 11),
+    (6, "abc", 11),
+  ])
+  expect tally.winner(each(Grade.all)) == log_of("abcd")
+}
+
 // Small ranges make voters repeat and logs overlap.
 type Voter = Int where 0 <= it < 5
 type Spelling = Int where 0 <= it < 7

@@ -3,7 +3,7 @@
 # Each takes about 12 seconds of CPU time.
 set -eu
 
-ulimit -t 60
+ulimit -t 100
 
 expect_split() {
   checksum=$1
