@@ -686,3 +686,36 @@ test "a village whose logs agree decides again after rounds in which nobody vote
     expect lines[lines.size - 1].starts_with("Tom, night {night}: {answer}")
   })
 }
+
+test "a village that splits and goes on prints all its grades and news" with scenarios {
+  expected = """
+    6 members, 1 lying, seed 1
+    # voted   o on, but didn't vote   . asleep   ? liar   x liar caught voting twice
+    Then come the honest votes, and the length of the log that listeners hold at each grade.
+
+    round  ABCDEF  honest  candidate    locked   decided  newly decided
+        1  #####?       5          0         0         0
+           ^ BROKEN: a message took 24 ticks, and the bound is 10
+        2  #####?       5          1         1         1  night 35 for Dot
+           ^ BROKEN: a message took 71 ticks, and the bound is 10
+           ^ CONFLICT: as booking 1, Ada decided night 35 for Dot, and Cy decided night 79 for Eli
+        3  #####?       5        1-2       1-2       1-2  night 13 for Ben
+        4  #####x       5        1-3       1-2       1-2
+        5  #####?       5        1-4       1-4       1-2
+           ^ BROKEN: a message took 57 ticks, and the bound is 10
+        6  #####?       5        1-2       1-2       1-2
+        7  #####x       5        1-3       1-3       1-3  night 79 for Eli, night 7 for Cy, night 86 for Eli
+           ^ BROKEN: a message took 60 ticks, and the bound is 10
+        8  #####x       5        1-3       1-3       1-3
+
+    The longest decided log has 3 bookings after 8 rounds.
+    Rounds without a majority of all members: 0.
+    Rounds that broke an assumption: 4, starting with round 1.
+    Decided logs have been in CONFLICT since round 2.
+
+    """
+  with_tool(() => {
+    expect run_command("--members 6 --liars 1 --awake 100 --storms 60 --rounds 8 --seed 1")
+      == CommandResult { exit_code: 1, stdout: expected }
+  })
+}
