@@ -719,3 +719,61 @@ test "a village that splits and goes on prints all its grades and news" with sce
       == CommandResult { exit_code: 1, stdout: expected }
   })
 }
+
+test "a withdrawn night that others decided is STILL HELD" with scenarios {
+  plan = """
+    member Rosa 0-1:20
+    member Tom 0-
+    ask Rosa 14 1
+    withdraw Rosa 14 2
+    ask Tom 14 3
+    """
+  with_tool(() => {
+    expect lists_for(plan, "--rounds 4") == [
+      "night 14 for Rosa",
+      "Rosa, night 14: withdrawn in round 2, STILL HELD",
+      "Tom, night 14: lost to Rosa in round 3",
+    ]
+  })
+}
+
+test "STILL HELD is only for a member's own night, with no other line in the run" with scenarios {
+  plan = """
+    member Rosa 0-2:20
+    member Tom 0-
+    ask Tom 3 1
+    ask Rosa 7 2
+    ask Rosa 7 2
+    ask Rosa 8 2
+    ask Rosa 9 2
+    ask Rosa 10 3
+    ask Rosa 11 3
+    withdraw Rosa 7 3
+    withdraw Rosa 8 3
+    withdraw Rosa 9 3
+    withdraw Rosa 10 4
+    withdraw Rosa 11 4
+    ask Rosa 8 5
+    ask Rosa 9 6
+    ask Tom 10 4
+    """
+  with_tool(() => {
+    expect lists_for(plan, "--rounds 5") == [
+      "night 3 for Tom",
+      "night 7 for Rosa",
+      "night 8 for Rosa",
+      "night 9 for Rosa",
+      "night 10 for Tom",
+      "Tom, night 3: booked in round 1",
+      "Rosa, night 7: withdrawn in round 3, STILL HELD",
+      "Rosa, night 7: withdrawn in round 3, STILL HELD",
+      "Rosa, night 8: withdrawn in round 3",
+      "Rosa, night 9: withdrawn in round 3, STILL HELD",
+      "Rosa, night 10: withdrawn in round 4",
+      "Rosa, night 11: withdrawn in round 4",
+      "Rosa, night 8: waiting",
+      "Rosa, night 9: waiting",
+      "Tom, night 10: booked in round 4",
+    ]
+  })
+}
