@@ -2,6 +2,7 @@ import random
 import ./audit
 import ./bookings { Booking }
 import ./plan
+import ./report { Report }
 import ./scenario { Scenario }
 import ./village { Village }
 
@@ -160,4 +161,68 @@ test "the drawn withdrawals reach every kind of outcome" {
   for kind in ["withdrawn", "asked again", "too late", "in flight"] {
     expect kinds.count(it => it == kind) >= 10
   }
+}
+
+// An ask, and what the report says of it after the colon.
+data Line { ask: Ask, status: Text }
+
+// A drawn plan with withdrawals, and how it ended.
+data Ending { lines: List<Line>, withdrawals: List<Withdrawal>, held: List<Booking> }
+
+fn draw_ending(seed: u64) -> Ending {
+  scenario = draw_scenario(seed, true)
+  plan.Plan { asks, withdrawals, .. } = scenario.plan else panic("it has a plan")
+  var village = Village.new(scenario)
+  var printer = Report.new(scenario) else panic("nobody is watched")
+  run = List.filled_by(rounds + 1, _ => village.play_round())
+  for outcome in run[1..] { _ = printer.add(outcome) }
+
+  printed = printer.lists().last_items(asks.size).list()
+  lines = List.filled_by(asks.size, at => {
+    status = printed[at].strip_prefix("  {names[asks[at].member]}, night {asks[at].night}: ")
+      else panic("each ask has a line, in order")
+    Line { ask: asks[at], status }
+  })
+
+  honest = run[rounds].round.seats[..scenario.honest()]
+  held = honest.flat_map(seat => seat.standing.decided.bookings.list())
+  Ending { lines, withdrawals, held }
+}
+
+// The member's lines for the night, apart from asks that the run didn't reach.
+fn Ending.lines_for(self, member: Member, night: Size) -> List<Line> {
+  @lines.filter(it => it.ask.member == member and it.ask.night == night and it.ask.round <= rounds)
+}
+
+// Returns how many lines read STILL HELD.
+fn check_held_nights(seed: u64) -> Int {
+  ending = draw_ending(seed)
+
+  // Nobody holds a night without a sign of it, unless they're still asking for it.
+  for booking in ending.held.filter(it => ending.lines_for(it.member, it.night).size > 0) {
+    expect ending.lines_for(booking.member, booking.night).any(line => {
+      line.status.starts_with("booked")
+        or line.status.ends_with("STILL HELD")
+        or line.status.ends_with("DISPUTED")
+        or first_covering(line.ask, ending.withdrawals) is none
+    })
+  }
+
+  for line in ending.lines {
+    Ask { member, night, round } = line.ask
+    is_still_held = round <= rounds
+      and ending.held.has(Booking { member, night })
+      and ending.lines_for(member, night).all(it => it.status.starts_with("withdrawn"))
+    expect line.status.ends_with(", STILL HELD") == is_still_held
+  }
+
+  ending.lines.count(line => line.status.ends_with(", STILL HELD"))
+}
+
+test "under any plan, whoever holds a night that they withdrew can see so" (seed: u64) {
+  _ = check_held_nights(seed)
+}
+
+test "the drawn withdrawals reach nights that are still held" {
+  expect List.filled_by(1000, seed => check_held_nights(u64(seed))).sum() >= 10
 }
