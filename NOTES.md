@@ -1,12 +1,10 @@
 # Notes
 
 ## Open questions about the spec
-- **What should a withdrawal do when it comes too late?** The ticket says that the member doesn't
-  get the night, that it's free for others, and that the ask reads `withdrawn`. But a night that's
-  decided can't be freed without breaking rule 4, and one that's been proposed is in other hands, and
-  may be decided already. So such a booking stands, and others lose to it. Once the member's own
-  computer has decided it, their ask reads `booked`, so that they know that they have the hall. Until
-  then it reads `withdrawn` (rule 7). To give a night back, the log would need a new kind of entry.
+- **Should a `lost to` line warn that a fork gives its member the night?** After a split, Rosa's own
+  log can give a night to Ula while Tom's gives it to Rosa. If she withdraws it after losing it, she
+  "holds a night that she withdrew", but STILL HELD is only for lines that all read `withdrawn`. So
+  she reads `lost to Ula`, with DISPUTED as her only sign.
 
 ## Rules that must always hold
 1. While delays stay within the bound and honest voters outnumber the liars, no two villagers ever
@@ -26,6 +24,8 @@
     withdrawals. No computer proposes without wanting a night until a round has been marked.
 13. In a village with no liars, once everyone stays on and no message is late, no ask waits for ever
     unless decided logs conflict, whatever rounds were marked before.
+14. Whoever holds a night that they withdrew can see so in their own lines, unless they've asked for
+    it again.
 
 ## Other rules
 - The required honest share is that, in every round, the honest nodes that vote outnumber all the

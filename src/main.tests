@@ -651,7 +651,7 @@ test "a night that was decided while its asker slept is booked once their comput
   plan = "member Rosa 0-1:5 4-\nmember Tom 0-\nask Rosa 14 1\nwithdraw Rosa 14 2\n"
   with_tool(() => {
     expect lists_for(plan, "--rounds 3")
-      == ["night 14 for Rosa", "Rosa, night 14: withdrawn in round 2"]
+      == ["night 14 for Rosa", "Rosa, night 14: withdrawn in round 2, STILL HELD"]
     expect lists_for(plan + each("", "ask Rosa 14 5"), "--rounds 5")[..2]
       == ["night 14 for Rosa", "Rosa, night 14: booked in round 4"]
     expect lists_for(plan + "ask Rosa 14 3\nwithdraw Rosa 14 4", "--rounds 5")[1..]

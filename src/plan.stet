@@ -1,5 +1,5 @@
 // Reads a plan: who is in a village, when their computers are on, and which nights they ask for.
-import ./bookings { Member }
+import ./bookings { Booking, Member }
 import ./hours { Span }
 import ./timetable { Tick, last_tick, ticks_per_round }
 
@@ -9,6 +9,9 @@ const blanks = ascii_set(" \t")
 
 // The member's computer wants the night from the start of the round.
 pub data Ask { member: Member, night: Size, round: Size }
+
+// The booking that would grant it.
+pub fn Ask.booking(self) -> Booking { Booking { member: @member, night: @night } }
 
 // From the start of the round, it no longer does. This covers the asks of earlier rounds.
 pub type Withdrawal = Ask

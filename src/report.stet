@@ -236,18 +236,28 @@ pub fn Report.lists(self) -> List<Text> {
   var lines: List<Text> = ["", "Longest decided log:"]
   for booking in @longest.bookings { lines.push("  {describe(booking, @scenario)}") }
   lines.push("Requests:")
+  still_held = requests.still_held()
   for request in requests.all {
     asker = name_of(request.ask.member, @scenario)
     dispute = if requests.is_disputed(request) { ", DISPUTED" } else { "" }
-    status = status_of(request, requests, @scenario)
+    status = status_of(request, requests, still_held, @scenario)
     lines.push("  {asker}, night {request.ask.night}: {status}{dispute}")
   }
 
   lines
 }
 
-fn status_of(request: Request, requests: Requests, scenario: Scenario) -> Text {
-  if requests.withdrawn_in(request) is some(round) { return "withdrawn in round {round}" }
+fn status_of(
+  request: Request,
+  requests: Requests,
+  still_held: Set<Booking>,
+  scenario: Scenario,
+) -> Text {
+  if requests.withdrawn_in(request) is some(round) {
+    warning = if still_held.has(request.ask.booking()) { ", STILL HELD" } else { "" }
+    return "withdrawn in round {round}{warning}"
+  }
+
   answer = request.answer else return "waiting"
   if answer.holder == request.ask.member { return "booked in round {answer.round}" }
   "lost to {name_of(answer.holder, scenario)} in round {answer.round}"

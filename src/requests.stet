@@ -1,4 +1,5 @@
-// What became of each ask in a plan. A person is only told what their own computer has decided.
+// What became of each ask in a plan. A person is only answered by what their own computer has
+// decided, though the report warns them of what others have.
 import ./ask_index { AskIndex }
 import ./bookings { Booking, BookingLog, Member }
 import ./plan { Ask, Withdrawal }
@@ -142,6 +143,47 @@ pub fn Requests.withdrawn_in(self, request: Request) -> Size? {
   // Its holder has to be told so, either here or by a newer ask.
   is_asked_again = @asks.first_round(member, night, round) is some(again) and again <= answer.round
   if is_asked_again { round } else { none }
+}
+
+// Whether the run reached this ask, and it doesn't read `withdrawn`.
+fn Requests.stands(self, request: Request) -> Bool {
+  @latest is some(last) and request.ask.round <= last.number and @withdrawn_in(request) is none
+}
+
+spec fn Requests.stands_for(self, booking: Booking, requests: [Request]) -> Bool {
+  any request in requests { request.ask.booking() == booking and @stands(request) }
+}
+
+spec fn Requests.is_held(self, booking: Booking) -> Bool {
+  @latest is some(last) and any seat in last.round.seats { seat.standing.decided.holds(booking) }
+}
+
+// The bookings that are in someone's decided log, though no ask of their holder's stands for them.
+pub fn Requests.still_held(self) -> Set<Booking> {
+  claim every booking: Booking {
+    result.has(booking) == (@is_held(booking) and not @stands_for(booking, @all))
+  }
+
+  last = @latest else return Set()
+  var held = Set<Booking>()
+  for at, seat in last.round.seats {
+    invariant every booking: Booking {
+      held.has(booking)
+        == any done in last.round.seats[..at] { done.standing.decided.holds(booking) }
+    }
+
+    held.extend(seat.standing.decided.bookings)
+  }
+
+  for at, request in @all {
+    invariant every booking: Booking {
+      held.has(booking) == (@is_held(booking) and not @stands_for(booking, @all[..at]))
+    }
+
+    if @stands(request) { _ = held.swap_remove(request.ask.booking()) }
+  }
+
+  held
 }
 
 // Whether the asker's decided log, up to and including that night, conflicts with anyone's. A log

@@ -10,7 +10,7 @@ const names: List<Text> = ["A", "B", "C", "D", "E"]
 const rounds = 10
 
 // A small village whose members often want the same nights.
-fn draw_scenario(seed: u64, has_withdrawals: Bool) -> Scenario {
+fn draw_scenario(seed: u64, has_withdrawals: Bool, has_dozer: Bool = false) -> Scenario {
   var rng = random.new(seed), text = ""
   if rng.chance(0.5) { text.add("liar Y\n") }
   if rng.chance(0.2) { text.add("liar Z\n") }
@@ -39,6 +39,16 @@ fn draw_scenario(seed: u64, has_withdrawals: Bool) -> Scenario {
         text.add("withdraw {words} {round}\n")
         if rng.chance(0.3) { text.add("ask {words} {round + rng.below(3)}\n") }
       }
+    }
+  }
+
+  // This one proposes a night, and is off before it's decided.
+  if has_dozer {
+    last = rng.between(1, 4)
+    text.add("member Dozer 0-{last}:20 {last + rng.between(2, 20)}-\nask Dozer 9 {last}\n")
+    for _ in 0..rng.between(1, 3) {
+      text.add("withdraw Dozer 9 {last + rng.between(1, rounds)}\n")
+      if rng.chance(0.3) { text.add("ask Dozer 9 {last + rng.below(rounds)}\n") }
     }
   }
 
@@ -170,8 +180,8 @@ data Line { ask: Ask, status: Text }
 data Ending { lines: List<Line>, withdrawals: List<Withdrawal>, held: List<Booking> }
 
 fn draw_ending(seed: u64) -> Ending {
-  scenario = draw_scenario(seed, true)
-  plan.Plan { asks, withdrawals, .. } = scenario.plan else panic("it has a plan")
+  scenario = draw_scenario(seed, true, has_dozer: seed % 2 == 1)
+  plan.Plan { asks, withdrawals, names: askers, .. } = scenario.plan else panic("it has a plan")
   var village = Village.new(scenario)
   var printer = Report.new(scenario) else panic("nobody is watched")
   run = List.filled_by(rounds + 1, _ => village.play_round())
@@ -179,7 +189,7 @@ fn draw_ending(seed: u64) -> Ending {
 
   printed = printer.lists().last_items(asks.size).list()
   lines = List.filled_by(asks.size, at => {
-    status = printed[at].strip_prefix("  {names[asks[at].member]}, night {asks[at].night}: ")
+    status = printed[at].strip_prefix("  {askers[asks[at].member]}, night {asks[at].night}: ")
       else panic("each ask has a line, in order")
     Line { ask: asks[at], status }
   })
@@ -224,5 +234,5 @@ test "under any plan, whoever holds a night that they withdrew can see so" (seed
 }
 
 test "the drawn withdrawals reach nights that are still held" {
-  expect List.filled_by(1000, seed => check_held_nights(u64(seed))).sum() >= 10
+  expect List.filled_by(600, seed => check_held_nights(u64(seed))).sum() >= 50
 }
