@@ -777,3 +777,101 @@ test "STILL HELD is only for a member's own night, with no other line in the run
     ]
   })
 }
+
+test "a booking says if its withdrawal came too late, and only if that covers the ask"
+    with scenarios {
+  plan = """
+    member Rosa 0-
+    member Tom 0-
+    ask Rosa 14 1
+    withdraw Rosa 14 5
+    ask Tom 14 6
+    ask Rosa 15 2
+    withdraw Rosa 15 8
+    ask Rosa 16 3
+    withdraw Rosa 16 3
+    withdraw Tom 14 7
+    ask Rosa 14 6
+    """
+  with_tool(() => {
+    expect lists_for(plan, "--rounds 7") == [
+      "night 14 for Rosa",
+      "night 15 for Rosa",
+      "night 16 for Rosa",
+      "Rosa, night 14: booked in round 1, too late to withdraw",
+      "Tom, night 14: lost to Rosa in round 6",
+      "Rosa, night 15: booked in round 2",
+      "Rosa, night 16: booked in round 3",
+      "Rosa, night 14: booked in round 6",
+    ]
+  })
+}
+
+test "a booking that's learned after its withdrawal says so too, unless it was asked for again"
+    with scenarios {
+  plan = """
+    member Rosa 0-1:20 4-
+    member Tom 0-
+    ask Rosa 14 1
+    ask Rosa 15 1
+    withdraw Rosa 14 2
+    withdraw Rosa 15 2
+    ask Rosa 15 3
+    """
+  with_tool(() => {
+    expect lists_for(plan, "--rounds 5") == [
+      "night 14 for Rosa",
+      "night 15 for Rosa",
+      "Rosa, night 14: booked in round 4, too late to withdraw",
+      "Rosa, night 15: withdrawn in round 2",
+      "Rosa, night 15: booked in round 4",
+    ]
+  })
+}
+
+test "after a split, DISPUTED comes last, and a shorter log can still hold a night" with scenarios {
+  plan = """
+    member Rosa 0-2:20
+    member Ula 0-2
+    member Tom 3-
+    ask Ula 9 1
+    ask Rosa 14 2
+    withdraw Ula 9 3
+    withdraw Rosa 14 3
+    ask Tom 14 4
+    ask Tom 15 4
+    ask Tom 16 4
+    """
+  with_tool(() => {
+    expect lists_for(plan, "--rounds 4") == [
+      "night 14 for Tom",
+      "night 15 for Tom",
+      "night 16 for Tom",
+      "Ula, night 9: booked in round 1, too late to withdraw, DISPUTED",
+      "Rosa, night 14: withdrawn in round 3, STILL HELD",
+      "Tom, night 14: booked in round 4, DISPUTED",
+      "Tom, night 15: booked in round 4, DISPUTED",
+      "Tom, night 16: booked in round 4, DISPUTED",
+    ]
+  })
+}
+
+test "a withdrawal is too late if the liars get its night decided afterwards" with scenarios {
+  plan = """
+    member Rosa 0-
+    member Tom 0-
+    member Ula 0-
+    liar Zed
+    ask Rosa 114 1
+    withdraw Rosa 114 2
+    ask Tom 114 6
+    """
+  with_tool(() => {
+    expect lists_for(plan, "--rounds 6 --seed 187") == [
+      "night 114 for Rosa",
+      "night 57 for Zed",
+      "Rosa, night 114: booked in round 5, too late to withdraw",
+      "Tom, night 114: lost to Rosa in round 6",
+    ]
+  })
+}
