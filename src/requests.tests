@@ -236,3 +236,28 @@ test "under any plan, whoever holds a night that they withdrew can see so" (seed
 test "the drawn withdrawals reach nights that are still held" {
   expect List.filled_by(600, seed => check_held_nights(u64(seed))).sum() >= 50
 }
+
+// Returns how many lines read `too late to withdraw`.
+fn check_withdrawals_are_mentioned(seed: u64) -> Int {
+  ending = draw_ending(seed)
+  for line in ending.lines {
+    status = line.status.trim_suffix(", DISPUTED")
+    is_too_late = status.ends_with(", too late to withdraw")
+    is_covered = first_covering(line.ask, ending.withdrawals) is not none
+
+    // Only an ask that was lost leaves its withdrawal out, and no other ask speaks of one.
+    expect (status.starts_with("withdrawn") or is_too_late)
+      == (is_covered and not status.starts_with("lost to"))
+    expect not is_too_late or status.starts_with("booked")
+  }
+
+  ending.lines.count(line => line.status.contains("too late"))
+}
+
+test "under any plan, no withdrawal goes unmentioned, unless its ask was lost" (seed: u64) {
+  _ = check_withdrawals_are_mentioned(seed)
+}
+
+test "the drawn withdrawals often come too late" {
+  expect List.filled_by(200, seed => check_withdrawals_are_mentioned(u64(seed))).sum() >= 50
+}
