@@ -80,7 +80,8 @@ the run's last round does nothing.
 **A withdrawal can come too late.** A decided booking is never taken back, and a night that was
 proposed before it was withdrawn can still be decided. Then the member has the hall, and once their
 own computer has decided so, the ask reads `booked`. If they had asked again by then, it's the new
-ask that does. A late withdrawal frees nothing, and no log entry gives a night back.
+ask that does. A `booked` line whose ask a withdrawal covers ends with `, too late to withdraw`,
+before any DISPUTED. A late withdrawal frees nothing, and no log entry gives a night back.
 
 Others may have decided the night while the member's own computer hasn't. So if all of a member's
 lines for a night read `withdrawn`, and any honest member's final log gives it to them, each of those
@@ -159,6 +160,8 @@ Under a plan:
   - one that was answered before that round keeps its answer;
   - one that the asker's own computer decides in their favor keeps that answer, if they hadn't asked
     again by then. What happens if they had is only tested.
+- The report is told of a withdrawal for just the asks that one covers, which is what
+  `too late to withdraw` goes by.
 - A night counts as still held just when some final decided log gives it to the member, and every ask
   of theirs for it that the run reached counts as withdrawn.
 - **Nothing is DISPUTED until a round is marked.**
@@ -177,7 +180,7 @@ run can use up its memory.
 - Reading a plan, and that its nights are wanted from the right round and proposed in order. That
   includes that a withdrawal leaves the other wishes alone.
 - That the report is given every round, ask and withdrawal, and the wording and printing of all its
-  lines, including `booked`, `lost to`, `withdrawn`, STILL HELD and DISPUTED. Also the exit code.
+  lines, including `booked`, `lost to`, `withdrawn` and their endings. Also the exit code.
 - That a real dispute is shown as DISPUTED.
 - That if a member withdraws, asks again and then gets the night, the new ask reads `booked` and the
   old one `withdrawn`.

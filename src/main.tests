@@ -640,7 +640,7 @@ test "a booking that's decided outlasts its withdrawal" with scenarios {
   with_tool(() => {
     expect lists_for(plan, "--rounds 4") == [
       "night 14 for Rosa",
-      "Rosa, night 14: booked in round 1",
+      "Rosa, night 14: booked in round 1, too late to withdraw",
       "Tom, night 14: lost to Rosa in round 3",
     ]
   })
@@ -653,9 +653,11 @@ test "a night that was decided while its asker slept is booked once their comput
     expect lists_for(plan, "--rounds 3")
       == ["night 14 for Rosa", "Rosa, night 14: withdrawn in round 2, STILL HELD"]
     expect lists_for(plan + each("", "ask Rosa 14 5"), "--rounds 5")[..2]
-      == ["night 14 for Rosa", "Rosa, night 14: booked in round 4"]
-    expect lists_for(plan + "ask Rosa 14 3\nwithdraw Rosa 14 4", "--rounds 5")[1..]
-      == ["Rosa, night 14: withdrawn in round 2", "Rosa, night 14: booked in round 4"]
+      == ["night 14 for Rosa", "Rosa, night 14: booked in round 4, too late to withdraw"]
+    expect lists_for(plan + "ask Rosa 14 3\nwithdraw Rosa 14 4", "--rounds 5")[1..] == [
+      "Rosa, night 14: withdrawn in round 2",
+      "Rosa, night 14: booked in round 4, too late to withdraw",
+    ]
   })
 }
 
@@ -671,7 +673,7 @@ test "after a split, a withdrawn ask isn't DISPUTED, but a booking that stands i
     """
   with_tool(() => {
     expect lists_for(plan, "--rounds 5")[1..] == [
-      "Rosa, night 14: booked in round 2, DISPUTED",
+      "Rosa, night 14: booked in round 2, too late to withdraw, DISPUTED",
       "Tom, night 14: withdrawn in round 3",
       "Tom, night 14: booked in round 5, DISPUTED",
     ]

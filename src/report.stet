@@ -259,6 +259,15 @@ fn status_of(
   }
 
   answer = request.answer else return "waiting"
-  if answer.holder == request.ask.member { return "booked in round {answer.round}" }
+  if answer.holder == request.ask.member {
+    note = if requests.first_withdrawal(request.ask) is none {
+      ""
+    } else {
+      ", too late to withdraw"
+    }
+
+    return "booked in round {answer.round}{note}"
+  }
+
   "lost to {name_of(answer.holder, scenario)} in round {answer.round}"
 }

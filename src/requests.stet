@@ -108,6 +108,17 @@ spec fn Requests.covers(self, ask: Ask, round: Size) -> Bool {
     and @withdrawals.has(ask.member, ask.night, round)
 }
 
+// The round of the earliest withdrawal that covers the ask, whether or not it came in time.
+pub fn Requests.first_withdrawal(self, ask: Ask) -> Size? {
+  claim if result is some(round) { @covers(ask, round) }
+  claim every round: Size {
+    if @covers(ask, round) { result is some(first) and first <= round }
+  }
+
+  round = try @withdrawals.first_round(ask.member, ask.night, ask.round + 1)
+  if round <= (try @latest).number { round } else { none }
+}
+
 // The round of the withdrawal that the asker is told of, in place of any answer.
 pub fn Requests.withdrawn_in(self, request: Request) -> Size? {
   // It's the earliest withdrawal that covers the ask, and no earlier answer is taken back.
@@ -132,9 +143,8 @@ pub fn Requests.withdrawn_in(self, request: Request) -> Size? {
     }
   }
 
-  Ask { member, night, round: asked } = request.ask
-  round = try @withdrawals.first_round(member, night, asked + 1)
-  if round > (try @latest).number { return none }
+  Ask { member, night, .. } = request.ask
+  round = try @first_withdrawal(request.ask)
   answer = request.answer else return round
   if answer.round < round { return none }
   if answer.holder != member { return round }
