@@ -20,8 +20,8 @@
 10. Without `--plan`, a seed's run prints what it did before there were plans.
 11. A computer never adds a night to a proposal for an owner who has withdrawn it, unless they've
     asked again.
-12. A plan with no withdrawal and no marked round prints the report that it did before there were
-    withdrawals. No computer proposes without wanting a night until a round has been marked.
+12. Until a round is marked, only a computer that wants a night proposes. So a plan with no marked
+    round prints the report that it always did, apart from STILL HELD and `too late to withdraw`.
 13. In a village with no liars, once everyone stays on and no message is late, no ask waits for ever
     unless decided logs conflict, whatever rounds were marked before.
 14. Whoever holds a night that they withdrew can see so in their own lines, unless they've asked for

@@ -31,9 +31,9 @@ listeners differ. The exit code is 1 if decided logs came to conflict, 2 for a w
 plan, and otherwise 0, unless output is lost (101) or memory runs out (102).
 
 Messages carry whole logs, so a round takes longer as the log grows: 2,000 rounds take under a
-second, and 12,000 take 10 to 30 seconds. Everyone echoes every vote, so 20 rounds of 1,500 members
-take about 20 seconds. Memory grows with the square of the members (300 MB for 1,500, and over 3 GB
-for 10,000), and there's no limit on their number.
+second, and 12,000 take 10 to 30 seconds, whether or not the village splits. Everyone echoes every
+vote, so 20 rounds of 1,500 members take about 20 seconds. Memory grows with the square of the members
+(300 MB for 1,500, and over 3 GB for 10,000), and there's no limit on their number.
 
 ## Running your own village
 `--plan FILE` takes the place of `--members`, `--liars`, `--awake` and `--stay`. A plan has one
@@ -88,7 +88,16 @@ lines for a night read `withdrawn`, and any honest member's final log gives it t
 lines ends with `, STILL HELD`. An ask for a round after the run's last doesn't count among their
 lines. Like DISPUTED, this is the report's view from outside.
 
-Time grows with the square of the nights that are wanted at once: 100,000 take about 20 seconds.
+Time grows with the square of the nights that are wanted at once, and depends on the village: 100,000
+took 11 seconds with one member and 62 with 26, and can take longer. A night that's waiting is proposed
+again in every round, so a split village pays that cost for as long as it runs.
+
+## Limits
+- **Sleep alone can split a village, and nothing repairs a split.** The default village splits within
+  1,000 rounds on 118 of seeds 1 to 200. The report shows it as a CONFLICT.
+- **Even outnumbered liars can win nights that members wanted,** with no round marked.
+- **A computer can only book if it's on for a whole round and the start of the next.** Otherwise its
+  asks for free nights wait for ever.
 
 ## The protocol
 It assumes that a message between honest nodes takes at most 10 ticks, and that in each round the
@@ -160,8 +169,8 @@ Under a plan:
   - one that was answered before that round keeps its answer;
   - one that the asker's own computer decides in their favor keeps that answer, if they hadn't asked
     again by then. What happens if they had is only tested.
-- The report is told of a withdrawal for just the asks that one covers, which is what
-  `too late to withdraw` goes by.
+- A withdrawal is found for just the asks that one covers, and that's what `too late to withdraw` goes
+  by.
 - A night counts as still held just when some final decided log gives it to the member, and every ask
   of theirs for it that the run reached counts as withdrawn.
 - **Nothing is DISPUTED until a round is marked.**
@@ -184,12 +193,13 @@ run can use up its memory.
 - That a real dispute is shown as DISPUTED.
 - That if a member withdraws, asks again and then gets the night, the new ask reads `booked` and the
   old one `withdrawn`.
-- That a plan with no withdrawal, and a run with no plan, print what they used to.
+- That a run with no plan, or with no marked round, prints what it used to, apart from STILL HELD and
+  `too late to withdraw`.
 - That computers sleep, and messages are delayed, as the options or the plan ask. So it's only tested
   that a calm network leaves its rounds unmarked.
 - That each of the liars' five tricks sends what it should.
 - The rest of the report: attendance, the grades, the news, `--watch`, the summary and the lists.
-- How long a run takes.
+- How long a run takes, and that a split doesn't slow one that has no plan.
 
 Beside the proofs, generated villages are checked round by round, against the gang and against liars
 who send any mix of messages at any tick, and the grading is checked against a plain count.
