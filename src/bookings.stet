@@ -82,6 +82,7 @@ pub fn BookingLog.shared_size(self, other: BookingLog, known: Size = 0) -> Size 
   // Comparing a whole stretch at once is faster than going booking by booking.
   var size = known, limit = min(@size(), other.size())
   while size < limit {
+    // The answer lies between `size` and `limit`.
     invariant known <= size <= limit and @shares(other, size) and not @shares(other, limit + 1)
     decreases limit - size
 

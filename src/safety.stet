@@ -122,7 +122,6 @@ pub proof fn everyone_is_heeded(run: [Round], at: Size) {
   if at > 0 {
     everyone_is_heeded(run, at - 1)
     stays_safe(run, at - 1)
-    prove run[at].follows(run[at - 1])
     prove every member in 0..run[at].seats.size {
       not run[at].seats[member].standing.is_unheeded
     } by {

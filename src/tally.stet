@@ -113,6 +113,7 @@ pub fn Tally.winner(self, grade: Grade) -> BookingLog? {
       every booking in log.bookings { @holds(booking) }
     }
 
+    // Each pass moves on by a booking or more, and no log is longer than this.
     decreases (1 << 56) - size
 
     fork = next_fork(lead, rivals, size)
@@ -149,10 +150,7 @@ fn without_repeats(logs: [BookingLog]) -> List<BookingLog> {
   claim every log: BookingLog { result.has(log) == logs.has(log) }
 
   var kept = List<BookingLog>()
-  for at, log in logs {
-    invariant kept.size <= at
-    invariant every it: BookingLog { kept.has(it) == logs[..at].has(it) }
-
+  for log in logs {
     if not kept.any(it => it.is_same_as(log)) { kept.push(log) }
   }
 

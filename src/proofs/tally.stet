@@ -25,17 +25,6 @@ spec fn Tally.is_down_to(self, votes: [BookingLog], grade: Grade, size: Int) -> 
   }
 }
 
-// Whoever supports a log votes for each of its bookings.
-proof fn backers_vote_alike(votes: [BookingLog], log: BookingLog, at: Size) {
-  require at < log.size()
-  claim backing(votes, log) == 0
-    or any vote in votes { backing(votes, log) <= votes_like(vote, at, votes) }
-
-  if votes.first_where(vote => vote.extends(log)) is some(backer) {
-    prove backing(votes, log) <= votes_like(backer, at, votes)
-  }
-}
-
 proof fn last_fork_wins(tally: Tally, grade: Grade, votes: [BookingLog], stem: BookingLog) {
   require tally.is_down_to(votes, grade, stem.size()), 2 * votes.size > tally.turnout(grade)
   require every log in votes { log.extends(stem) }
@@ -52,7 +41,6 @@ proof fn last_fork_wins(tally: Tally, grade: Grade, votes: [BookingLog], stem: B
   prove every other: BookingLog {
     if tally.has_majority(grade, other) { stem.extends(other) }
   } by {
-    if other.size() > stem.size() { backers_vote_alike(votes, other, stem.size()) }
     majorities_agree(tally, grade, stem, other)
   }
 }
@@ -71,7 +59,6 @@ proof fn majority_is_followed(
 
   claim tally.is_down_to(rest, grade, size)
 
-  prove every log: BookingLog { backing(rest, log) <= backing(votes, log) }
   prove every log: BookingLog {
     if log.size() > size and tally.has_majority(grade, log) {
       backing(rest, log) == backing(votes, log)
