@@ -155,13 +155,14 @@ pub fn Requests.withdrawn_in(self, request: Request) -> Size? {
   if is_asked_again { round } else { none }
 }
 
-// Whether the run reached this ask, and it doesn't read `withdrawn`.
-fn Requests.stands(self, request: Request) -> Bool {
-  @latest is some(last) and request.ask.round <= last.number and @withdrawn_in(request) is none
-}
-
+// Whether one of these asks is for the booking, falls within the run and doesn't read `withdrawn`.
 spec fn Requests.stands_for(self, booking: Booking, requests: [Request]) -> Bool {
-  any request in requests { request.ask.booking() == booking and @stands(request) }
+  @latest is some(last) and any request in requests {
+    request.ask.member == booking.member
+      and request.ask.night == booking.night
+      and request.ask.round <= last.number
+      and @withdrawn_in(request) is none
+  }
 }
 
 spec fn Requests.is_held(self, booking: Booking) -> Bool {
@@ -190,7 +191,9 @@ pub fn Requests.still_held(self) -> Set<Booking> {
       held.has(booking) == (@is_held(booking) and not @stands_for(booking, @all[..at]))
     }
 
-    if @stands(request) { _ = held.swap_remove(request.ask.booking()) }
+    if request.ask.round <= last.number and @withdrawn_in(request) is none {
+      _ = held.swap_remove(request.ask.booking())
+    }
   }
 
   held

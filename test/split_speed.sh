@@ -1,6 +1,6 @@
 #!/bin/sh
-# Runs the built program, $PROGRAM, on villages that split in different ways. None may take much more
-# CPU time than the same village does when it is calm, which is about 2 seconds.
+# Runs the built program, $PROGRAM, on villages that split in different ways. None may take much
+# more CPU time than the same village does when it is calm, which is about 2 seconds.
 set -eu
 
 village='--members 40 --rounds 2000'
