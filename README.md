@@ -88,9 +88,9 @@ lines for a night read `withdrawn`, and any honest member's final log gives it t
 lines ends with `, STILL HELD`. An ask for a round after the run's last doesn't count among their
 lines. Like DISPUTED, this is the report's view from outside.
 
-Time grows with the square of the nights that are wanted at once, and depends on the village: 100,000
-took 11 seconds with one member and 62 with 26, and can take longer. A night that's waiting is proposed
-again in every round, so a split village pays that cost for as long as it runs.
+Time grows with the square of the nights that are wanted at once, and depends on the village:
+100,000 took 11 seconds with one member and 62 with 26, and can take longer. A night that's waiting
+is proposed again in every round, so a split village pays that cost for as long as it runs.
 
 ## Limits
 - **Sleep alone can split a village, and nothing repairs a split.** The default village splits within
@@ -175,7 +175,7 @@ Under a plan:
   of theirs for it that the run reached counts as withdrawn.
 - **Nothing is DISPUTED until a round is marked.**
 
-**It isn't proved that anything new is ever decided.** That depends on the lottery, and is only tested.
+**It isn't proved that anything new is ever decided.** That depends on the lottery.
 
 The proofs stop at the simulator's edge: clocks agree, and a signature is just a rule that the liars
 keep. Nor do they rule out a crash. Some indexes and arithmetic are only checked at run time, and a
