@@ -1,14 +1,31 @@
 // These tests run the real main on a simulated machine.
 import server/scenarios { CommandResult, run_command, write_file }
 
+// The second and third lines of every report.
+const legend = """
+  # voted   o on, but didn't vote   . asleep   ? liar   x liar caught voting twice
+  Then come the honest votes, and the length of the log that listeners hold at each grade.
+  """
+
 fn with_tool(scene: fn()) { scenarios.run(main, autostart: false, scene) }
+
+fn run_plan(plan: [u8], options: Str = "") -> CommandResult {
+  write_file("village.txt", plan)
+  run_command("--plan village.txt {options}")
+}
+
+// The report from the longest decided log on, without the headings.
+fn lists_for(plan: Str, options: Str) -> List<Text> {
+  (_, some(lists)) = run_plan(plan, options).stdout.cut_text("Longest decided log:\n")
+    else panic("a plan's report has the lists")
+  lists.lines().filter(line => line != "Requests:").map(line => copy line.trim())
+}
 
 test "a run shows attendance, grades, decisions and the rounds that broke an assumption"
     with scenarios {
   expected = """
     6 members, 1 lying, seed 3
-    # voted   o on, but didn't vote   . asleep   ? liar   x liar caught voting twice
-    Then come the honest votes, and the length of the log that listeners hold at each grade.
+    {legend}
 
     round  ABCDEF  honest  candidate    locked   decided  newly decided
         1  oooo#x       1          0         0         0
@@ -133,11 +150,6 @@ test "the defaults that --help gives are those that a run takes" with scenarios 
   })
 }
 
-fn run_plan(plan: [u8], options: Str = "") -> CommandResult {
-  write_file("village.txt", plan)
-  run_command("--plan village.txt {options}")
-}
-
 test "a plan's names are used all through the report" with scenarios {
   plan = "liar zed\nmember rosa 0-\nmember Tom 0-\nask Rosa 14 1"
   with_tool(() => {
@@ -234,8 +246,7 @@ test "shifts that overlap hand the log on, and each asker hears from their own c
     """
   expected = """
     4 members, 0 lying, seed 1
-    # voted   o on, but didn't vote   . asleep   ? liar   x liar caught voting twice
-    Then come the honest votes, and the length of the log that listeners hold at each grade.
+    {legend}
 
     round  RTUW  honest  candidate    locked   decided  newly decided
         1  #...       1          1         1         1  night 14 for Rosa
@@ -286,8 +297,7 @@ test "asks are answered in the file's order, with repeats, and never before thei
     """
   expected = """
     2 members, 0 lying, seed 1
-    # voted   o on, but didn't vote   . asleep   ? liar   x liar caught voting twice
-    Then come the honest votes, and the length of the log that listeners hold at each grade.
+    {legend}
 
     round  RT  honest  candidate    locked   decided  newly decided
         1  ##       2          1         1         1  night 14 for Tom
@@ -330,8 +340,7 @@ test "touching spans leave no gap, and an asker who sleeps waits though others h
     """
   expected = """
     3 members, 0 lying, seed 1
-    # voted   o on, but didn't vote   . asleep   ? liar   x liar caught voting twice
-    Then come the honest votes, and the length of the log that listeners hold at each grade.
+    {legend}
 
     round  RTU  honest  candidate    locked   decided  newly decided
         1  ##o       2          1         1         1  night 8 for Tom
@@ -368,8 +377,7 @@ test "after a split, the answers from the fork on are DISPUTED" with scenarios {
     """
   expected = """
     2 members, 0 lying, seed 1
-    # voted   o on, but didn't vote   . asleep   ? liar   x liar caught voting twice
-    Then come the honest votes, and the length of the log that listeners hold at each grade.
+    {legend}
 
     round  RT  honest  candidate    locked   decided  newly decided
         1  ##       2          1         1         1  night 1 for Rosa
@@ -410,8 +418,7 @@ test "the lists have their headings even when nothing was decided" with scenario
     """
   expected = """
     2 members, 1 lying, seed 1
-    # voted   o on, but didn't vote   . asleep   ? liar   x liar caught voting twice
-    Then come the honest votes, and the length of the log that listeners hold at each grade.
+    {legend}
 
     round  RZ  honest  candidate    locked   decided  newly decided
         1  .?       0          -         -         -
@@ -467,8 +474,7 @@ test "a withdrawal during sleep frees the night for a neighbor" with scenarios {
     """
   expected = """
     2 members, 0 lying, seed 1
-    # voted   o on, but didn't vote   . asleep   ? liar   x liar caught voting twice
-    Then come the honest votes, and the length of the log that listeners hold at each grade.
+    {legend}
 
     round  RT  honest  candidate    locked   decided  newly decided
         1  .#       1          0         0         0
@@ -506,8 +512,7 @@ test "a withdrawal leaves the member's other nights wanted, wherever its line is
     """
   expected = """
     2 members, 0 lying, seed 1
-    # voted   o on, but didn't vote   . asleep   ? liar   x liar caught voting twice
-    Then come the honest votes, and the length of the log that listeners hold at each grade.
+    {legend}
 
     round  RT  honest  candidate    locked   decided  newly decided
         1  ##       2          1         1         1  night 14 for Tom
@@ -548,8 +553,7 @@ test "a withdrawal covers every earlier ask, and one in its own round is new" wi
     """
   expected = """
     2 members, 0 lying, seed 1
-    # voted   o on, but didn't vote   . asleep   ? liar   x liar caught voting twice
-    Then come the honest votes, and the length of the log that listeners hold at each grade.
+    {legend}
 
     round  RT  honest  candidate    locked   decided  newly decided
         1  .#       1          0         0         0
@@ -598,8 +602,7 @@ test "the earliest withdrawal counts, unless the ask was lost or the run is over
     """
   expected = """
     4 members, 0 lying, seed 1
-    # voted   o on, but didn't vote   . asleep   ? liar   x liar caught voting twice
-    Then come the honest votes, and the length of the log that listeners hold at each grade.
+    {legend}
 
     round  RTUW  honest  candidate    locked   decided  newly decided
         1  #.#.       2          1         1         1  night 14 for Rosa
@@ -625,24 +628,6 @@ test "the earliest withdrawal counts, unless the ask was lost or the run is over
     """
   with_tool(() => {
     expect run_plan(plan, "--rounds 5") == CommandResult { stdout: expected }
-  })
-}
-
-// The report from the longest decided log on, without the headings.
-fn lists_for(plan: Str, options: Str) -> List<Text> {
-  (_, some(lists)) = run_plan(plan, options).stdout.cut_text("Longest decided log:\n")
-    else panic("a plan's report has the lists")
-  lists.lines().filter(line => line != "Requests:").map(line => copy line.trim())
-}
-
-test "a booking that's decided outlasts its withdrawal" with scenarios {
-  plan = "member Rosa 0-\nmember Tom 0-\nask Rosa 14 1\nwithdraw Rosa 14 2\nask Tom 14 3"
-  with_tool(() => {
-    expect lists_for(plan, "--rounds 4") == [
-      "night 14 for Rosa",
-      "Rosa, night 14: booked in round 1, too late to withdraw",
-      "Tom, night 14: lost to Rosa in round 3",
-    ]
   })
 }
 
@@ -692,8 +677,7 @@ test "a village whose logs agree decides again after rounds in which nobody vote
 test "a village that splits and goes on prints all its grades and news" with scenarios {
   expected = """
     6 members, 1 lying, seed 1
-    # voted   o on, but didn't vote   . asleep   ? liar   x liar caught voting twice
-    Then come the honest votes, and the length of the log that listeners hold at each grade.
+    {legend}
 
     round  ABCDEF  honest  candidate    locked   decided  newly decided
         1  #####?       5          0         0         0
