@@ -68,8 +68,9 @@ test "an option that a plan replaces is refused, whatever its value" with scenar
 }
 
 test "with a plan, --watch takes only its honest members" with scenarios {
+  plan = each("member Rosa\nliar Zed", "member Rosa 0-\nliar Zed\n")
   with_tool(() => {
-    expect run_plan("member Rosa\nliar Zed", "--watch {each("Zed", "Ada")}") == CommandResult {
+    expect run_plan(plan, "--watch {each("Zed", "Ada")}") == CommandResult {
       exit_code: 2,
       stderr: "village: --watch must name an honest member (see --help)\n",
     }
@@ -98,6 +99,7 @@ test "a bad plan is refused with exit code 2, and no report" with scenarios {
       "member Rosa 0-\nwithdraw Rosa 9 1\nwithdraw Rosa 14\n",
       "line 3: expected withdraw NAME NIGHT ROUND",
     ),
+    ("ask Tom 14 1\nmember Rosa 0-\nmember Tom 3-2\n", "line 3: a span can't end before it starts"),
     ("liar Zed\n", "the plan has no honest member"),
   )
   with_tool(() => {

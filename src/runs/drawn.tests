@@ -45,6 +45,31 @@ test "--watch shows a member's own count, or why it has none" with scenarios {
   })
 }
 
+test "after Zoe the names start again with a number, and --watch takes those too" with scenarios {
+  expected = """
+    29 members, 1 lying, seed 2
+    {legend}
+
+    round  ABCDEFGHIJKLMNOPQRSTUVWXYZABC  honest  candidate    locked   decided  newly decided
+        1  #o##.o#..##o##.o#..##o.#####x      16          1         1         1  night 56 for Una
+           Ben2: candidate 1 (16 of 17 voters), locked 1 (16 of 17 voters), decided 1 (16 of 17 voters). Caught: Cy2.
+        2  #o##.##.o##o##.o#o.###.#####?      18          2         2         2  night 39 for Ada2
+           Ben2: candidate 2 (19 of 19 voters), locked 2 (19 of 19 voters), decided 2 (19 of 19 voters).
+        3  #.#...#.o#.#o#.##oo###.#####?      16          3         3         3  night 10 for Lou
+           Ben2: candidate 3 (16 of 17 voters), locked 3 (16 of 17 voters), decided 3 (16 of 17 voters).
+
+    The longest decided log has 3 bookings after 3 rounds.
+    Rounds without a majority of all members: 0.
+    Rounds that broke an assumption: none.
+    All decided logs agree.
+
+    """
+  with_tool(() => {
+    expect run_command("--members 29 --liars 1 --awake 60 --rounds 3 --seed 2 --watch ben2")
+      == CommandResult { stdout: expected }
+  })
+}
+
 test "a round that broke both assumptions is marked for both" with scenarios {
   marks = """
            ^ BROKEN: 2 honest voters didn't outnumber 2 liars

@@ -70,6 +70,36 @@ test "a plan's names are used all through the report" with scenarios {
   })
 }
 
+test "keywords can be names, in a plan with a byte-order mark, tabs and CR LF" with scenarios {
+  plan = "\u{feff}# Keywords can be names.\r\nmember ask 0-\r\n\tmember  every\t1-2 every 3\r\n\r\n"
+    + "ask ASK 1000000000 0\r\nask Every 7 0\r\nwithdraw ask 7 1\r\n"
+  expected = """
+    2 members, 0 lying, seed 1
+    {legend}
+
+    round  ae  honest  candidate    locked   decided  newly decided
+        1  #o       1          1         1         1  night 1000000000 for ask
+        2  ##       2          2         2         2  night 7 for every
+        3  #.       1          2         2         2
+
+    The longest decided log has 2 bookings after 3 rounds.
+    Rounds without a majority of all members: 2.
+    Rounds that broke an assumption: none.
+    All decided logs agree.
+
+    Longest decided log:
+      night 1000000000 for ask
+      night 7 for every
+    Requests:
+      ask, night 1000000000: booked in round 1
+      every, night 7: booked in round 2
+
+    """
+  with_tool(() => {
+    expect run_plan(plan, "--rounds 3") == CommandResult { stdout: expected }
+  })
+}
+
 test "the lists have their headings even when nothing was decided" with scenarios {
   plan = """
     liar Zed
@@ -208,12 +238,132 @@ test "a sleeper is answered from its log, but not for an ask after the last roun
   })
 }
 
+test "a computer that's never on as a round begins can lose a night, but not book one"
+    with scenarios {
+  plan = """
+    member Rosa 0:30-1:60 every 3
+    member Tom 0-
+    ask Rosa 14 1
+    ask Rosa 15 1
+    ask Tom 15 2
+    """
+  expected = """
+    2 members, 0 lying, seed 1
+    {legend}
+
+    round  RT  honest  candidate    locked   decided  newly decided
+        1  o#       1          0         0         0
+        2  .#       1          1         1         1  night 15 for Tom
+        3  o#       1          1         1         1
+        4  o#       1          1         1         1
+        5  .#       1          1         1         1
+        6  o#       1          1         1         1
+        7  o#       1          1         1         1
+
+    The longest decided log has 1 booking after 7 rounds.
+    Rounds without a majority of all members: 7.
+    Rounds that broke an assumption: none.
+    All decided logs agree.
+
+    Longest decided log:
+      night 15 for Tom
+    Requests:
+      Rosa, night 14: waiting
+      Rosa, night 15: lost to Tom in round 4
+      Tom, night 15: booked in round 2
+
+    """
+  with_tool(() => {
+    expect run_plan(plan, "--rounds 7") == CommandResult { stdout: expected }
+  })
+}
+
 test "a village whose logs agree decides again after rounds in which nobody voted" with scenarios {
   (night, answer) = each((15, "booked in round"), (14, "lost to Rosa in round"))
   plan = "member Rosa 0-1 3-\nmember Tom 3-\nask Rosa 14 1\nask Tom {night} 5\n"
   with_tool(() => {
     lines = lists_for(plan + each("", "member Ula 0-1 3-\nmember Wim 3-"), "--rounds 40")
     expect lines[lines.size - 1].starts_with("Tom, night {night}: {answer}")
+  })
+}
+
+test "a member who missed a booking catches up from the one who decided it" with scenarios {
+  plan = """
+    member Rosa 0-1 3-
+    member Tom 3-
+    ask Rosa 14 1
+    ask Tom 15 5
+    ask Tom 14 5
+    """
+  expected = """
+    2 members, 0 lying, seed 1
+    {legend}
+
+    round  RT  honest  candidate    locked   decided  newly decided
+        1  #.       1          1         1         1  night 14 for Rosa
+        2  ..       0          -         -         -
+           ^ BROKEN: 0 honest voters didn't outnumber 0 liars
+        3  oo       0        0-1       0-1       0-1
+           ^ BROKEN: 0 honest voters didn't outnumber 0 liars
+        4  ##       2          1         1         1
+        5  ##       2          2         2         2  night 15 for Tom
+        6  ##       2          2         2         2
+
+    The longest decided log has 2 bookings after 6 rounds.
+    Rounds without a majority of all members: 3.
+    Rounds that broke an assumption: 2, starting with round 2.
+    All decided logs agree.
+
+    Longest decided log:
+      night 14 for Rosa
+      night 15 for Tom
+    Requests:
+      Rosa, night 14: booked in round 1
+      Tom, night 15: booked in round 5
+      Tom, night 14: lost to Rosa in round 5
+
+    """
+  with_tool(() => {
+    expect run_plan(plan, "--rounds 6") == CommandResult { stdout: expected }
+  })
+}
+
+test "a village in which everyone slept at once carries on from its log" with scenarios {
+  plan = """
+    member Rosa 0-1 3-
+    member Tom 0-1 3-
+    ask Rosa 14 1
+    ask Tom 15 4
+    """
+  expected = """
+    2 members, 0 lying, seed 4
+    {legend}
+
+    round  RT  honest  candidate    locked   decided  newly decided
+        1  ##       2          1         1         1  night 14 for Rosa
+        2  ..       0          -         -         -
+           ^ BROKEN: 0 honest voters didn't outnumber 0 liars
+        3  oo       0          1         1         1
+           ^ BROKEN: 0 honest voters didn't outnumber 0 liars
+        4  ##       2          1         1         1
+        5  ##       2          2         2         2  night 15 for Tom
+        6  ##       2          2         2         2
+
+    The longest decided log has 2 bookings after 6 rounds.
+    Rounds without a majority of all members: 2.
+    Rounds that broke an assumption: 2, starting with round 2.
+    All decided logs agree.
+
+    Longest decided log:
+      night 14 for Rosa
+      night 15 for Tom
+    Requests:
+      Rosa, night 14: booked in round 1
+      Tom, night 15: booked in round 5
+
+    """
+  with_tool(() => {
+    expect run_plan(plan, "--rounds 6 --seed 4") == CommandResult { stdout: expected }
   })
 }
 

@@ -364,3 +364,44 @@ test "after a split, DISPUTED comes last, and a shorter log can still hold a nig
     ]
   })
 }
+
+test "a lost line warns only by DISPUTED, even if another fork gives its member the night"
+    with scenarios {
+  plan = """
+    member Rosa 0-1:20 3-
+    member Tom 0-1
+    member Ula 3-
+    ask Rosa 14 1
+    ask Ula 14 3
+    withdraw Rosa 14 5
+    """
+  expected = """
+    3 members, 0 lying, seed 1
+    {legend}
+
+    round  RTU  honest  candidate    locked   decided  newly decided
+        1  ##.       2          1         1         1  night 14 for Rosa
+        2  ...       0          -         -         -
+           ^ BROKEN: 0 honest voters didn't outnumber 0 liars
+        3  o.o       0          0         0         0
+           ^ BROKEN: 0 honest voters didn't outnumber 0 liars
+        4  #.#       2          1         1         1
+           ^ CONFLICT: as booking 1, Rosa decided night 14 for Ula, and Tom decided night 14 for Rosa
+        5  #.#       2          1         1         1
+
+    The longest decided log has 1 booking after 5 rounds.
+    Rounds without a majority of all members: 2.
+    Rounds that broke an assumption: 2, starting with round 2.
+    Decided logs have been in CONFLICT since round 4.
+
+    Longest decided log:
+      night 14 for Rosa
+    Requests:
+      Rosa, night 14: lost to Ula in round 4, DISPUTED
+      Ula, night 14: booked in round 4, DISPUTED
+
+    """
+  with_tool(() => {
+    expect run_plan(plan, "--rounds 5") == CommandResult { exit_code: 1, stdout: expected }
+  })
+}
