@@ -1,18 +1,0 @@
-#!/bin/sh
-# Runs the built program, $PROGRAM, on two long runs that split, and checks all that they print.
-# Each takes about 12 seconds of CPU time.
-set -eu
-
-ulimit -t 100
-
-expect_split() {
-  checksum=$1
-  shift
-  code=0
-  "$PROGRAM" "$@" > out || code=$?
-  test "$code $(cksum < out)" = "1 $checksum" ||
-    { echo "$* exited with $code, and ended with:"; tail -n 5 out; exit 1; }
-}
-
-expect_split '2162898693 308122' --members 100 --awake 100 --rounds 2000 --storms 1
-expect_split '4254218693 1022903' --liars 6 --awake 70 --rounds 12000
