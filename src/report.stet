@@ -1,7 +1,7 @@
 // Turns a run into text: a line or a few for each round, and a summary.
 import ./audit { Breach, Conflict }
 import ./bookings { Booking, BookingLog, Member }
-import ./requests { Request, Requests }
+import ./requests { Requests, Status }
 import ./safety { Round }
 import ./scenario { Scenario }
 import ./timetable { Grade, delay_bound, ticks_per_round }
@@ -236,38 +236,29 @@ pub fn Report.lists(self) -> List<Text> {
   var lines: List<Text> = ["", "Longest decided log:"]
   for booking in @longest.bookings { lines.push("  {describe(booking, @scenario)}") }
   lines.push("Requests:")
-  still_held = requests.still_held()
-  for request in requests.all {
-    asker = name_of(request.ask.member, @scenario)
-    dispute = if requests.is_disputed(request) { ", DISPUTED" } else { "" }
-    status = status_of(request, requests, still_held, @scenario)
-    lines.push("  {asker}, night {request.ask.night}: {status}{dispute}")
+  for at, status in requests.statuses() {
+    ask = requests.all[at].ask
+    lines.push(
+      "  {name_of(ask.member, @scenario)}, night {ask.night}: {words_for(status, @scenario)}"
+    )
   }
 
   lines
 }
 
-fn status_of(
-  request: Request,
-  requests: Requests,
-  still_held: Set<Booking>,
-  scenario: Scenario,
-) -> Text {
-  if requests.withdrawn_in(request) is some(round) {
-    warning = if still_held.has(request.ask.booking()) { ", STILL HELD" } else { "" }
-    return "withdrawn in round {round}{warning}"
+fn words_for(status: Status, scenario: Scenario) -> Text {
+  match status {
+    :waiting => "waiting"
+    :booked(round, is_too_late, is_disputed) => "booked in round {round}"
+      + ending(is_too_late, ", too late to withdraw")
+      + ending(is_disputed, ", DISPUTED")
+    :lost(holder, round, is_disputed) =>
+      "lost to {name_of(holder, scenario)} in round {round}" + ending(is_disputed, ", DISPUTED")
+    :withdrawn(round, is_still_held) =>
+      "withdrawn in round {round}" + ending(is_still_held, ", STILL HELD")
   }
+}
 
-  answer = request.answer else return "waiting"
-  if answer.holder == request.ask.member {
-    note = if requests.first_withdrawal(request.ask) is none {
-      ""
-    } else {
-      ", too late to withdraw"
-    }
-
-    return "booked in round {answer.round}{note}"
-  }
-
-  "lost to {name_of(answer.holder, scenario)} in round {answer.round}"
+fn ending(is_due: Bool, words: Str) -> Str {
+  if is_due { words } else { "" }
 }

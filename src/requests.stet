@@ -5,6 +5,13 @@ import ./bookings { Booking, BookingLog, Member }
 import ./plan { Ask, Withdrawal }
 import ./village { Outcome, Village, agrees_until_marked }
 
+// All that an ask's line can say, each with the endings that it can have.
+pub type Status =
+  | waiting
+  | booked(round: Size, is_too_late_to_withdraw: Bool, is_disputed: Bool)
+  | lost(holder: Member, round: Size, is_disputed: Bool)
+  | withdrawn(round: Size, is_still_held: Bool)
+
 // Who has the night, and the round at whose end the asker could be told so.
 pub data Answer { holder: Member, round: Size }
 
@@ -45,10 +52,12 @@ spec fn gives(outcome: Outcome, ask: Ask, answer: Answer) -> Bool {
 }
 
 // Nothing is disputed until a round is marked, in any village that the simulator can run.
-pub proof fn undisputed_until_marked(village: Village, requests: Requests, request: Request) {
+pub proof fn undisputed_until_marked(village: Village, requests: Requests) {
   require village.history.size >= 1, requests.seen == village.history[1..]
   require every at in 1..village.history.size { village.history[at].keeps_assumptions() }
-  claim not requests.is_disputed(request)
+  claim every status in requests.statuses() {
+    status is not :booked(_, _, true) | :lost(_, _, true)
+  }
 
   agrees_until_marked(village, village.history.size - 1, village.history.size - 1)
 }
@@ -101,6 +110,43 @@ fn answer_in(outcome: Outcome, ask: Ask) -> Answer? {
   Answer { holder: booking.member, round: outcome.number }
 }
 
+// What each ask's line says after the rounds so far, in the file's order.
+pub fn Requests.statuses(self) -> List<Status> {
+  claim result.size == @all.size
+    and every at, status in result { @is_right_status(@all[at], status) }
+
+  still_held = @still_held()
+  @all.map(request => @status_of(request, still_held))
+}
+
+fn Requests.status_of(self, request: Request, still_held: Set<Booking>) -> Status {
+  ask = request.ask
+  if @withdrawn_in(request) is some(round) {
+    return :withdrawn(round, still_held.has(ask.booking()))
+  }
+
+  Answer { holder, round } = request.answer else return :waiting
+  if holder != ask.member { return :lost(holder, round, @is_disputed(ask)) }
+  :booked(round, @first_withdrawal(ask) is not none, @is_disputed(ask))
+}
+
+// Whether the status is the right one for the ask, with just the endings that are due.
+spec fn Requests.is_right_status(self, request: Request, status: Status) -> Bool {
+  ask = request.ask
+  booking = Booking { member: ask.member, night: ask.night }
+  stands = @withdrawn_in(request) is none
+  match status {
+    :waiting => stands and request.answer is none
+    :booked(round, is_too_late, _) => stands
+      and request.answer == Answer { holder: ask.member, round }
+      and is_too_late == any withdrawal: Size { @covers(ask, withdrawal) }
+    :lost(holder, round, _) =>
+      stands and request.answer == Answer { holder, round } and holder != ask.member
+    :withdrawn(round, is_still_held) => @withdrawn_in(request) == round
+      and is_still_held == (@is_held(booking) and not @stands_for(booking, @all))
+  }
+}
+
 // Whether the run has reached a withdrawal in this round that covers the ask.
 spec fn Requests.covers(self, ask: Ask, round: Size) -> Bool {
   @latest is some(last)
@@ -109,7 +155,7 @@ spec fn Requests.covers(self, ask: Ask, round: Size) -> Bool {
 }
 
 // The round of the earliest withdrawal that covers the ask, whether or not it came in time.
-pub fn Requests.first_withdrawal(self, ask: Ask) -> Size? {
+fn Requests.first_withdrawal(self, ask: Ask) -> Size? {
   claim if result is some(round) { @covers(ask, round) }
   claim every round: Size {
     if @covers(ask, round) { result is some(first) and first <= round }
@@ -120,7 +166,7 @@ pub fn Requests.first_withdrawal(self, ask: Ask) -> Size? {
 }
 
 // The round of the withdrawal that the asker is told of, in place of any answer.
-pub fn Requests.withdrawn_in(self, request: Request) -> Size? {
+fn Requests.withdrawn_in(self, request: Request) -> Size? {
   // It's the earliest withdrawal that covers the ask, and no earlier answer is taken back.
   claim if result is some(round) {
     @covers(request.ask, round)
@@ -170,7 +216,7 @@ spec fn Requests.is_held(self, booking: Booking) -> Bool {
 }
 
 // The bookings that are in someone's decided log, though no ask of their holder's stands for them.
-pub fn Requests.still_held(self) -> Set<Booking> {
+fn Requests.still_held(self) -> Set<Booking> {
   claim every booking: Booking {
     result.has(booking) == (@is_held(booking) and not @stands_for(booking, @all))
   }
@@ -199,15 +245,12 @@ pub fn Requests.still_held(self) -> Set<Booking> {
   held
 }
 
-// Whether the asker's decided log, up to and including that night, conflicts with anyone's. A log
-// only grows, so that part of it is the same as when they were answered.
-pub fn Requests.is_disputed(self, request: Request) -> Bool {
-  claim if @withdrawn_in(request) is not none { not result }
-
-  if request.answer is none or @withdrawn_in(request) is not none { return false }
+// Whether an answered asker's decided log, up to and including that night, conflicts with anyone's.
+// A log only grows, so that part of it is the same as when they were answered.
+fn Requests.is_disputed(self, ask: Ask) -> Bool {
   last = @latest else panic("an answer comes from a round")
-  log = decided_by(request.ask.member, last)
-  at = log.bookings.find_where(it => it.night == request.ask.night)
+  log = decided_by(ask.member, last)
+  at = log.bookings.find_where(it => it.night == ask.night)
     else panic("a decided booking is never taken back")
   told = log.prefix(at + 1)
   last.round.seats.any(seat => told.conflicts_with(seat.standing.decided))

@@ -128,8 +128,9 @@ fn check_plan(seed: u64, has_withdrawals: Bool = false) -> List<Text> {
     }
   }
 
-  for request in requests.all {
-    has_dispute = requests.is_disputed(request)
+  statuses = requests.statuses()
+  for at, request in requests.all {
+    has_dispute = statuses[at] is :booked(_, _, true) | :lost(_, _, true)
     (answer, differs) = expected_for(request.ask, run)
     expect request.answer == answer
     if first_covering(request.ask, withdrawals) is some(round) {
