@@ -14,7 +14,7 @@ pub data Ask { member: Member, night: Size, round: Size }
 pub fn Ask.booking(self) -> Booking { Booking { member: @member, night: @night } }
 
 // From the start of the round, it no longer does. This covers the asks of earlier rounds.
-pub type Withdrawal = Ask
+pub data Withdrawal { member: Member, night: Size, round: Size }
 
 pub data Plan {
   names: List<Text>,        // The honest members, and then the liars.
@@ -89,10 +89,16 @@ pub fn parse(text: Str) -> Plan {
         }
         ["liar", name] => liars.push(new_name(name, at, declared))
         ["ask", name, night, round] => {
-          asks.push(parse_ask(asker(name, declared, :liar_asks), night, round))
+          member = asker(name, declared, :liar_asks)
+          asks.push(Ask { member, night: parse_night(night), round: parse_round(round) })
         }
         ["withdraw", name, night, round] => {
-          withdrawals.push(parse_ask(asker(name, declared, :liar_withdraws), night, round))
+          member = asker(name, declared, :liar_withdraws)
+          withdrawals.push(Withdrawal {
+            member,
+            night: parse_night(night),
+            round: parse_round(round),
+          })
         }
         ["member"] => fail Problem.bad_member
         ["liar", ..] => fail Problem.bad_liar
@@ -147,14 +153,6 @@ fn asker(name: Str, declared: Map<Text, Declaration>, if_liar: Problem) -> Membe
   declaration.member else fail if_liar
 }
 
-fn parse_ask(member: Member, night: Str, round: Str) -> Ask {
-  Ask {
-    member,
-    night: parse_number(night, 1, :bad_night),
-    round: parse_number(round, 0, :bad_round),
-  }
-}
-
 fn parse_spans(words: [Str]) -> List<Span> {
   at = words.find("every") else return words.map(word => parse_span(word, none))
   if at == 0 or at != words.size - 2 { fail Problem.bad_member }
@@ -174,10 +172,14 @@ fn parse_span(word: Str, period: Size?) -> Span {
 // Reads ROUND:TICK, or a ROUND that stands for its `bare_tick`.
 fn parse_time(text: Str, bare_tick: Tick) -> Size {
   (round, tick) = text.cut(':')
-  start = parse_number(round, 0, :bad_round) * ticks_per_round
+  start = parse_round(round) * ticks_per_round
   digits = tick else return start + bare_tick
   start + (digits.parse_digits_max(10, last_tick) else fail Problem.bad_tick)
 }
+
+fn parse_night(text: Str) -> Size { parse_number(text, 1, :bad_night) }
+
+fn parse_round(text: Str) -> Size { parse_number(text, 0, :bad_round) }
 
 fn parse_number(text: Str, least: Size, problem: Problem) -> Size {
   number = text.parse_digits_max(10, max_number) else fail problem

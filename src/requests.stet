@@ -1,8 +1,8 @@
 // What became of each ask in a plan. A person is only answered by what their own computer has
 // decided, though the report warns them of what others have.
-import ./ask_index { AskIndex }
 import ./bookings { Booking, BookingLog, Member }
 import ./plan { Ask, Withdrawal }
+import ./round_index { Entry, RoundIndex }
 import ./village { Outcome, Village, agrees_until_marked }
 
 // All that an ask's line can say, each with the endings that it can have.
@@ -19,8 +19,9 @@ pub data Request { ask: Ask, answer: Answer? = none }
 
 pub type Requests {
   pub readonly all: List<Request>,  // In the file's order.
-  asks: AskIndex,                   // It's only needed, and only filled, if something is withdrawn.
-  withdrawals: AskIndex,
+  withdrawals: RoundIndex,
+  // The asks from the plan's earliest withdrawal on. No other can ask for a withdrawn night again.
+  later_asks: RoundIndex,
   latest: Outcome? = none,
   pub readonly seen: ProofOnly<List<Outcome>> = proof_only([]),  // Every round that was added.
 }
@@ -66,13 +67,22 @@ pub fn Requests.new(asks: [Ask], withdrawals: [Withdrawal]) -> Requests {
   claim result.all.map(request => request.ask) == asks
   claim every it: Withdrawal {
     result.withdrawals.has(it.member, it.night, it.round) == withdrawals.has(it)
-      and if result.asks.has(it.member, it.night, it.round) { asks.has(it) }
   }
 
+  claim every it: Ask {
+    result.later_asks.has(it.member, it.night, it.round)
+      == (asks.has(it) and any withdrawal in withdrawals { withdrawal.round <= it.round })
+  }
+
+  earliest = withdrawals.map(it => it.round).min()
+  later_asks = asks
+    .filter(ask => earliest is some(round) and ask.round >= round)
+    .map(ask => Entry { member: ask.member, night: ask.night, round: ask.round })
+  entries = withdrawals.map(it => Entry { member: it.member, night: it.night, round: it.round })
   Requests {
     all: asks.map(ask => Request { ask }),
-    asks: AskIndex.new(if withdrawals.is_empty() { [] } else { asks }),
-    withdrawals: AskIndex.new(withdrawals),
+    withdrawals: RoundIndex.new(entries),
+    later_asks: RoundIndex.new(later_asks),
   }
 }
 
@@ -185,7 +195,7 @@ fn Requests.withdrawn_in(self, request: Request) -> Size? {
   // Nor is a booking hidden, unless its holder had asked again by the time that it was decided.
   claim if result is some(round) and request.answer is some(answer) {
     answer.holder != request.ask.member or any again in round..=answer.round {
-      @asks.has(request.ask.member, request.ask.night, again)
+      @later_asks.has(request.ask.member, request.ask.night, again)
     }
   }
 
@@ -197,7 +207,8 @@ fn Requests.withdrawn_in(self, request: Request) -> Size? {
 
   // A night that was already proposed can be decided after it's withdrawn, and is never taken back.
   // Its holder has to be told so, either here or by a newer ask.
-  is_asked_again = @asks.first_round(member, night, round) is some(again) and again <= answer.round
+  is_asked_again =
+    @later_asks.first_round(member, night, round) is some(again) and again <= answer.round
   if is_asked_again { round } else { none }
 }
 
