@@ -8,17 +8,21 @@ import ./report { Report }
 import ./village { Village }
 
 fn main() -> u8 {
-  scenario = cli.read<Options>("village").scenario() catch e {
-    return match e {
+  run(cli.read<Options>("village")) catch e {
+    match e {
       cli.Error(wrong) => cli.report(wrong)
       io.Error(unreadable) => io.report(2, "village: {unreadable}")
       PlanError(bad) => io.report(2, "village: {bad}")
     }
   }
+}
 
+fn run(options: Options) -> u8 {
+  scenario = options.scenario()
+
+  // The village comes first, so that one too large for memory stops before a search of its names.
   var village = Village.new(scenario)
-  var report = Report.new(scenario)
-    else return cli.report(cli.invalid("village", "--watch must name an honest member"))
+  var report = Report.new(scenario, options.watched(scenario))
 
   Console.print(report.heading())
   _ = village.play_round()  // Round 0 has nothing to show, since everyone only listens.

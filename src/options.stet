@@ -1,6 +1,8 @@
 // The command line, and the scenario that it asks for.
 import cli
 import io
+import ./bookings { Member }
+import ./names { find_honest }
 import ./plan
 import ./scenario { Count, Percent, Scenario }
 
@@ -44,13 +46,20 @@ pub fn Options.scenario(self) -> Scenario {
     delay: @delay,
     storms: @storms,
     seed: @seed,
-    watch: @watch,
   }
 
   file = @plan else return drawn
 
   // Bytes that aren't UTF-8 make their line bad, unless it's a comment.
   drawn.with_plan(plan.parse(io.read(file.path()).utf8_lossy()))
+}
+
+// The member that --watch names, if it's given.
+pub fn Options.watched(self, scenario: Scenario) -> Member? {
+  name = try @watch
+  member = find_honest(name, scenario)
+    else fail cli.invalid("village", "--watch must name an honest member")
+  member
 }
 
 fn Options.replaced_by_plan(self) -> LogLine? {

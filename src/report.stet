@@ -1,25 +1,12 @@
 // Turns a run into text: a line or a few for each round, and a summary.
 import ./audit { Breach, Conflict }
 import ./bookings { Booking, BookingLog, Member }
+import ./names { describe, name_of }
 import ./requests { Requests, Status }
 import ./safety { Round }
 import ./scenario { Scenario }
 import ./timetable { Grade, delay_bound, ticks_per_round }
 import ./village { Outcome }
-
-const first_names: List<Text> = [
-  "Ada", "Ben", "Cy", "Dot", "Eli", "Fay", "Gus", "Hal", "Ida", "Jo", "Kit", "Lou", "Mae",
-  "Ned", "Oz", "Pam", "Quin", "Ray", "Sue", "Tom", "Una", "Val", "Wes", "Xia", "Yan", "Zoe",
-]
-
-// Without a plan, after Zoe comes Ada2.
-fn name_of(member: Member, scenario: Scenario) -> Text {
-  if scenario.plan is some(plan) { return plan.names[member] }
-  name = first_names[member % first_names.size]
-  if member < first_names.size { name } else { "{name}{member / first_names.size + 1}" }
-}
-
-expect [0, 25, 26].map(member => name_of(Size(member), Scenario {})) == ["Ada", "Zoe", "Ada2"]
 
 table Presence | symbol: Str | meaning: Str {
   voted        | "#"         | "voted"
@@ -42,7 +29,7 @@ fn presence_of(outcome: Outcome, member: Member) -> Presence {
 
 pub type Report {
   scenario: Scenario,
-  watched: Member? = none,
+  watched: Member?,
   requests: Requests?,  // It's there if the run has a plan.
   longest: BookingLog = BookingLog.empty(),  // The longest log that anyone has decided.
   thin_rounds: Int = 0,  // Those in which at most half of the members could vote.
@@ -51,18 +38,9 @@ pub type Report {
   pub readonly first_conflict: Size? = none,
 }
 
-// It's none if the name to watch isn't an honest member's.
-pub fn Report.new(scenario: Scenario) -> Report? {
+pub fn Report.new(scenario: Scenario, watched: Member? = none) -> Report {
   requests = scenario.plan.map(plan => Requests.new(plan.asks, plan.withdrawals))
-  report = Report { scenario, requests }
-  name = scenario.watch else return report
-  for member in 0..scenario.honest() {
-    if name_of(member, scenario).equals_no_case_ascii(name) {
-      return Report { ..report, watched: member }
-    }
-  }
-
-  none
+  Report { scenario, watched, requests }
 }
 
 pub fn Report.heading(self) -> Text {
@@ -180,10 +158,6 @@ fn view_of(outcome: Outcome, member: Member, scenario: Scenario) -> Text {
 
   evidence = if caught.is_empty() { "" } else { " Caught: {caught.join(", ")}." }
   "{name}: {grades.join(", ")}.{evidence}"
-}
-
-fn describe(booking: Booking, scenario: Scenario) -> Text {
-  "night {booking.night} for {name_of(booking.member, scenario)}"
 }
 
 fn mark(breach: Breach, outcome: Outcome) -> Text {

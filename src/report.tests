@@ -21,9 +21,7 @@ fn outcome_of(number: Size, take seats: List<Seat>, slowest_delay: Int = 10) -> 
   Outcome { number, round: Round { seats }, ticks_awake, slowest_delay, trick: :silence }
 }
 
-fn new_report(watch: Text? = none) -> Report {
-  Report.new(Scenario { rounds: 3, watch }) else panic("the watched member is honest")
-}
+fn new_report(watched: Member? = none) -> Report { Report.new(Scenario { rounds: 3 }, watched) }
 
 test "a round has a line for each assumption that it broke, and counts once" {
   share = "       ^ BROKEN: 2 honest voters didn't outnumber 2 liars"
@@ -93,7 +91,7 @@ test "--watch counts each grade by its own log and its own deadlines" {
     (7, "y", 46),
     (8, "x", 55),
   ]
-  var report = new_report("Ben")
+  var report = new_report(watched: 1)
   expect report.add(outcome_of(1, [decider(""), listener(tally_of(votes))]))[1]
     == "       Ben: candidate 3 (5 of 7 voters), locked 2 (5 of 8 voters), decided 1 (5 of 9 voters). Caught: Hal."
 }

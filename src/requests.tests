@@ -184,7 +184,7 @@ fn draw_ending(seed: u64) -> Ending {
   scenario = draw_scenario(seed, true, has_dozer: seed % 2 == 1)
   plan.Plan { asks, withdrawals, names: askers, .. } = scenario.plan else panic("it has a plan")
   var village = Village.new(scenario)
-  var printer = Report.new(scenario) else panic("nobody is watched")
+  var printer = Report.new(scenario)
   run = List.filled_by(rounds + 1, _ => village.play_round())
   for outcome in run[1..] { _ = printer.add(outcome) }
 

@@ -16,7 +16,6 @@ pub data Scenario {
   delay: Count = delay_bound,
   storms: Percent = 0,
   seed: u64 = 1,
-  watch: Text? = none,
   plan: Plan? = none,  // With one, `awake` and `stay` aren't used.
 }
   where liars < members,
