@@ -32,5 +32,5 @@ fn run(options: Options) -> u8 {
 
   Console.print(report.summary())
   for line in report.lists() { Console.print(line) }
-  if report.first_conflict is none { 0 } else { 1 }
+  if report.findings.first_conflict is none { 0 } else { 1 }
 }

@@ -1,8 +1,9 @@
 // Turns a run into text: a line or a few for each round, and a summary.
 import ./audit { Breach, Conflict }
-import ./bookings { Booking, BookingLog, Member }
+import ./bookings { Booking, Member }
+import ./findings { Findings }
 import ./names { describe, name_of }
-import ./requests { Requests, Status }
+import ./requests { Status }
 import ./safety { Round }
 import ./scenario { Scenario }
 import ./timetable { Grade, delay_bound, ticks_per_round }
@@ -27,20 +28,10 @@ fn presence_of(outcome: Outcome, member: Member) -> Presence {
   if outcome.ticks_awake[member] > 0 { :listening } else { :asleep }
 }
 
-pub type Report {
-  scenario: Scenario,
-  watched: Member?,
-  requests: Requests?,  // It's there if the run has a plan.
-  longest: BookingLog = BookingLog.empty(),  // The longest log that anyone has decided.
-  thin_rounds: Int = 0,  // Those in which at most half of the members could vote.
-  broken_rounds: Int = 0,
-  first_broken: Size? = none,
-  pub readonly first_conflict: Size? = none,
-}
+pub type Report { scenario: Scenario, watched: Member?, pub readonly findings: Findings }
 
 pub fn Report.new(scenario: Scenario, watched: Member? = none) -> Report {
-  requests = scenario.plan.map(plan => Requests.new(plan.asks, plan.withdrawals))
-  Report { scenario, watched, requests }
+  Report { scenario, watched, findings: Findings.new(scenario) }
 }
 
 pub fn Report.heading(self) -> Text {
@@ -62,68 +53,31 @@ fn row(round: Str, members: Str, honest: Str, grades: [Text], news: Str) -> Text
 
 // Takes the rounds in order, and returns each one's lines.
 pub fn Report.add(edit self, outcome: Outcome) -> List<Text> {
-  // Each assumption that the round broke has its own line, and the round is counted.
-  spec is_broken = not outcome.keeps_assumptions()
+  claim @findings.is_next_after(old @findings, outcome)
+
+  // Each assumption that the round broke has its own line.
   claim if not outcome.round.has_honest_share() { result.has(mark(:too_few_honest, outcome)) }
   claim if outcome.slowest_delay > delay_bound { result.has(mark(:late_message, outcome)) }
-  claim @broken_rounds == old @broken_rounds + if is_broken { 1 } else { 0 }
-  claim @first_broken
-    == if is_broken { old @first_broken else outcome.number } else { old @first_broken }
 
-  // The first round with a conflict is shown and remembered, and no other is.
-  spec is_split = not outcome.round.agrees_with(outcome.round)
-  claim @first_conflict
-    == if is_split { old @first_conflict else outcome.number } else { old @first_conflict }
-  claim if is_split and old @first_conflict is none {
+  // So does the first round with a conflict.
+  claim if not outcome.round.agrees_with(outcome.round) and old @findings.first_conflict is none {
     audit.find_conflict(outcome.round) is some(found)
       and result.has(mark_conflict(found, outcome.round, @scenario))
   }
 
-  // The asks are answered from these same rounds.
-  claim if old @requests is some(before) {
-    @requests is some(after) and after.seen == before.seen + [outcome]
-  }
-
-  if edit @requests is some(requests) { requests.add(outcome) }
-
-  round = outcome.round
-  strip = List.filled_by(round.seats.size, member => presence_of(outcome, member).symbol).join("")
-  news = @take_news(round).map(booking => describe(booking, @scenario)).join(", ")
-  var lines: List<Text> = [
-    row("{outcome.number}", strip, "{round.honest_votes()}", grade_columns(round), news),
-  ]
-
+  news = @findings.add(outcome)
+  var lines: List<Text> = [row_of(outcome, news.bookings, @scenario)]
   if @watched is some(member) { lines.push("       {view_of(outcome, member, @scenario)}") }
-
-  if 2 * (round.honest_votes() + round.liars()) <= round.seats.size { @thin_rounds += 1 }
-  breaches = outcome.breaches()
-  for at, breach in breaches {
-    invariant every done in breaches[..at] { lines.has(mark(done, outcome)) }
-
-    lines.push(mark(breach, outcome))
-  }
-
-  if not breaches.is_empty() {
-    @broken_rounds += 1
-    @first_broken = @first_broken else outcome.number
-  }
-
-  // Decided logs only grow, so a conflict never goes away, and is only shown once.
-  if @first_conflict is none and audit.find_conflict(round) is some(conflict) {
-    @first_conflict = outcome.number
-    lines.push(mark_conflict(conflict, round, @scenario))
-  }
-
+  lines.append(outcome.breaches().map(breach => mark(breach, outcome)))
+  if news.conflict is some(found) { lines.push(mark_conflict(found, outcome.round, @scenario)) }
   lines
 }
 
-// The bookings that the longest decided log has gained, or that differ if a fork has overtaken it.
-fn Report.take_news(edit self, round: Round) -> List<Booking> {
-  seat = round.seats.max_by(seat => seat.standing.decided.size()) else panic("there are members")
-  decided = seat.standing.decided
-  if decided.size() <= @longest.size() { return [] }
-  known = replace(edit @longest, decided)
-  decided.bookings[decided.shared_size(known)..]
+fn row_of(outcome: Outcome, newly_decided: [Booking], scenario: Scenario) -> Text {
+  round = outcome.round
+  strip = List.filled_by(round.seats.size, member => presence_of(outcome, member).symbol).join("")
+  news = newly_decided.map(booking => describe(booking, scenario)).join(", ")
+  row("{outcome.number}", strip, "{round.honest_votes()}", grade_columns(round), news)
 }
 
 fn grade_columns(round: Round) -> List<Text> {
@@ -182,14 +136,15 @@ fn mark_conflict(conflict: Conflict, round: Round, scenario: Scenario) -> Text {
 }
 
 pub fn Report.summary(self) -> Text {
+  bookings = @findings.longest.size().with_noun("booking", "bookings")
   rounds = @scenario.rounds.with_noun("round", "rounds")
-  broken = if @first_broken is some(first) {
-    "{@broken_rounds}, starting with round {first}"
+  broken = if @findings.first_broken is some(first) {
+    "{@findings.broken_rounds}, starting with round {first}"
   } else {
     "none"
   }
 
-  agreement = if @first_conflict is some(first) {
+  agreement = if @findings.first_conflict is some(first) {
     "Decided logs have been in CONFLICT since round {first}."
   } else {
     "All decided logs agree."
@@ -197,8 +152,8 @@ pub fn Report.summary(self) -> Text {
 
   """
 
-    The longest decided log has {@longest.size().with_noun("booking", "bookings")} after {rounds}.
-    Rounds without a majority of all members: {@thin_rounds}.
+    The longest decided log has {bookings} after {rounds}.
+    Rounds without a majority of all members: {@findings.thin_rounds}.
     Rounds that broke an assumption: {broken}.
     {agreement}
     """
@@ -206,9 +161,9 @@ pub fn Report.summary(self) -> Text {
 
 // The lines that follow the summary. There are none without a plan.
 pub fn Report.lists(self) -> List<Text> {
-  requests = @requests else return []
+  requests = @findings.requests else return []
   var lines: List<Text> = ["", "Longest decided log:"]
-  for booking in @longest.bookings { lines.push("  {describe(booking, @scenario)}") }
+  for booking in @findings.longest.bookings { lines.push("  {describe(booking, @scenario)}") }
   lines.push("Requests:")
   for at, status in requests.statuses() {
     ask = requests.all[at].ask

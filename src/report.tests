@@ -14,7 +14,7 @@ fn listener(heard: Tally) -> Seat {
   Seat { vote: log_of(""), tally: heard, standing: Standing.new().after(heard) }
 }
 
-fn decider(nights: Str) -> Seat { listener(tally_of([(0, nights, 11)])) }
+pub fn decider(nights: Str) -> Seat { listener(tally_of([(0, nights, 11)])) }
 
 fn outcome_of(number: Size, take seats: List<Seat>, slowest_delay: Int = 10) -> Outcome {
   ticks_awake = seats.map(seat => if seat.tally is none { 0 } else { 61 })
@@ -94,14 +94,4 @@ test "--watch counts each grade by its own log and its own deadlines" {
   var report = new_report(watched: 1)
   expect report.add(outcome_of(1, [decider(""), listener(tally_of(votes))]))[1]
     == "       Ben: candidate 3 (5 of 7 voters), locked 2 (5 of 8 voters), decided 1 (5 of 9 voters). Caught: Hal."
-}
-
-test "the news is what the longest log gained, or all that differs when a fork overtakes it" {
-  var report = new_report(), news = List<List<Size>>()
-  for (first, second) in [("ab", "a"), ("abc", "ax"), ("abc", "axy"), ("abc", "axyz")] {
-    round = Round { seats: [decider(first), decider(second)] }
-    news.push(report.take_news(round).map(booking => booking.night))
-  }
-
-  expect news == [['a', 'b'], ['c'], [], ['x', 'y', 'z']]
 }
