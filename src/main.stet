@@ -2,6 +2,7 @@
 // with 2 for a wrong option or plan.
 import cli
 import io
+import ./lists { plan_lists }
 import ./options { Options }
 import ./plan { PlanError }
 import ./report { Report }
@@ -31,6 +32,6 @@ fn run(options: Options) -> u8 {
   }
 
   Console.print(report.summary())
-  for line in report.lists() { Console.print(line) }
+  for line in plan_lists(report.findings, scenario) { Console.print(line) }
   if report.findings.first_conflict is none { 0 } else { 1 }
 }

@@ -1,9 +1,8 @@
-// Turns a run into text: a line or a few for each round, and a summary.
+// Lays a run out as text: a heading, a line or a few for each round, and a summary.
 import ./audit { Breach, Conflict }
 import ./bookings { Booking, Member }
 import ./findings { Findings }
 import ./names { describe, name_of }
-import ./requests { Status }
 import ./safety { Round }
 import ./scenario { Scenario }
 import ./timetable { Grade, delay_bound, ticks_per_round }
@@ -157,37 +156,4 @@ pub fn Report.summary(self) -> Text {
     Rounds that broke an assumption: {broken}.
     {agreement}
     """
-}
-
-// The lines that follow the summary. There are none without a plan.
-pub fn Report.lists(self) -> List<Text> {
-  requests = @findings.requests else return []
-  var lines: List<Text> = ["", "Longest decided log:"]
-  for booking in @findings.longest.bookings { lines.push("  {describe(booking, @scenario)}") }
-  lines.push("Requests:")
-  for at, status in requests.statuses() {
-    ask = requests.all[at].ask
-    lines.push(
-      "  {name_of(ask.member, @scenario)}, night {ask.night}: {words_for(status, @scenario)}"
-    )
-  }
-
-  lines
-}
-
-fn words_for(status: Status, scenario: Scenario) -> Text {
-  match status {
-    :waiting => "waiting"
-    :booked(round, is_too_late, is_disputed) => "booked in round {round}"
-      + ending(is_too_late, ", too late to withdraw")
-      + ending(is_disputed, ", DISPUTED")
-    :lost(holder, round, is_disputed) =>
-      "lost to {name_of(holder, scenario)} in round {round}" + ending(is_disputed, ", DISPUTED")
-    :withdrawn(round, is_still_held) =>
-      "withdrawn in round {round}" + ending(is_still_held, ", STILL HELD")
-  }
-}
-
-fn ending(is_due: Bool, words: Str) -> Str {
-  if is_due { words } else { "" }
 }

@@ -1,8 +1,9 @@
 import random
 import ./audit
 import ./bookings { Booking }
+import ./findings { Findings }
+import ./lists { plan_lists }
 import ./plan
-import ./report { Report }
 import ./scenario { Scenario }
 import ./village { Village }
 
@@ -184,11 +185,11 @@ fn draw_ending(seed: u64) -> Ending {
   scenario = draw_scenario(seed, true, has_dozer: seed % 2 == 1)
   plan.Plan { asks, withdrawals, names: askers, .. } = scenario.plan else panic("it has a plan")
   var village = Village.new(scenario)
-  var printer = Report.new(scenario)
+  var findings = Findings.new(scenario)
   run = List.filled_by(rounds + 1, _ => village.play_round())
-  for outcome in run[1..] { _ = printer.add(outcome) }
+  for outcome in run[1..] { _ = findings.add(outcome) }
 
-  printed = printer.lists().last_items(asks.size).list()
+  printed = plan_lists(findings, scenario).last_items(asks.size).list()
   lines = List.filled_by(asks.size, at => {
     status = printed[at].strip_prefix("  {askers[asks[at].member]}, night {asks[at].night}: ")
       else panic("each ask has a line, in order")
