@@ -19,7 +19,10 @@ pub type Findings {
 pub data News { bookings: List<Booking>, conflict: Conflict? }
 
 pub fn Findings.new(scenario: Scenario) -> Findings {
-  Findings { requests: scenario.plan.map(plan => Requests.new(plan.asks, plan.withdrawals)) }
+  match scenario.village {
+    :drawn(_) => Findings { requests: none }
+    :planned(plan) => Findings { requests: Requests.new(plan.asks, plan.withdrawals) }
+  }
 }
 
 // This is `before` with one more round. The round is counted if it broke an assumption, and

@@ -1,4 +1,5 @@
 import ./bookings { Booking, BookingLog, Member }
+import ./scenario { Count, Drawn, Percent, VillageKind }
 import ./tally { Tally }
 import ./timetable { Tick }
 
@@ -14,4 +15,16 @@ pub fn tally_of(votes: [(Member, Str, Tick)]) -> Tally {
   var tally = Tally.new(9)
   for (voter, nights, tick) in votes { _ = tally.hear(voter, log_of(nights), tick) }
   tally
+}
+
+const usual = Drawn {}
+
+// A drawn village that's the usual one, apart from what's given.
+pub fn drawn(
+  members: Count = usual.members,
+  liars: Size = usual.liars,
+  awake: Percent = usual.awake,
+  stay: Count = usual.stay,
+) -> VillageKind {
+  :drawn(Drawn { members, liars, awake, stay })
 }

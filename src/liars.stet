@@ -65,7 +65,7 @@ pub fn Liars.tick(edit self, now: Size, edit network: Network) {
   claim network.adds_no_forgery_to(old network)
   claim @invents_nothing(network, old network)
 
-  if @scenario.liars == 0 or @trick is :silence { return }
+  if @scenario.liars() == 0 or @trick is :silence { return }
   if tick_of(now) == propose_tick { @propose(now, edit network) }
   if tick_of(now) == vote_tick { @vote(now, edit network) }
 }
@@ -78,7 +78,7 @@ fn Liars.propose(edit self, now: Size, edit network: Network) {
   claim @invents_nothing(network, old network)
 
   base = if @trick is :rewrite { @rewound() } else { @latest }
-  for proposer in @scenario.honest()..@scenario.members {
+  for proposer in @scenario.honest()..@scenario.members() {
     invariant network.adds_no_forgery_to(old network) and @invents_nothing(network, old network)
 
     faces = [@with_booking(base, proposer), @with_booking(base, proposer)]
@@ -103,7 +103,7 @@ fn Liars.vote(edit self, now: Size, edit network: Network) {
     if fork.holds(booking) or favorite.holds(booking) or rival.holds(booking) { @may_send(booking) }
   }
 
-  for voter in everyone..@scenario.members {
+  for voter in everyone..@scenario.members() {
     mouth = Mouth { now, voter }
     match @trick {
       :silence => {}

@@ -1,5 +1,5 @@
 // A trick that went dead would leave the tests of whole villages passing, with nothing to resist.
-import ./helpers { log_of }
+import ./helpers { drawn, log_of }
 
 // Members 0 to 19 are honest, and 20 and 21 lie.
 const honest = 20
@@ -10,7 +10,7 @@ data Heard { proposals: List<Told> = [], votes: List<Told> = [] }
 
 // What the gang sends in round 1, when "abcd" is proposed and the honest votes are for `voted`.
 fn play(trick: Trick, seed: u64, voted: [Str] = ["abcd", "abce"]) -> Heard {
-  scenario = Scenario { members: honest + 2, liars: 2 }
+  scenario = Scenario { village: drawn(members: honest + 2, liars: 2) }
   var gang = Liars.new(scenario, seed), network = Network.new(scenario, seed), heard = Heard {}
   gang.overhear(Packet { vote: Vote { round: 0, voter: 0, log: log_of("stale") } })
   gang.start_round()

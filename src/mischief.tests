@@ -1,6 +1,7 @@
 // That a village agrees whatever its liars send, and not just against the gang's five tricks.
 import random { Rng }
 import ./bookings { Booking, BookingLog }
+import ./helpers { drawn }
 import ./messages { Packet, Proposal, Vote }
 import ./network { Delivery }
 import ./scenario { Scenario }
@@ -30,7 +31,7 @@ fn Mischief.draw_log(edit self) -> BookingLog {
 fn Mischief.draw_vote(edit self) -> Vote {
   Vote {
     round: if @rng.chance(0.7) { @round } else { Size(max(@round + @rng.between(-2, 2), 0)) },
-    voter: Size(@rng.between(@scenario.honest(), @scenario.members)),
+    voter: Size(@rng.between(@scenario.honest(), @scenario.members())),
     log: @draw_log(),
   }
 }
@@ -38,8 +39,8 @@ fn Mischief.draw_vote(edit self) -> Vote {
 fn Mischief.draw_packet(edit self) -> Packet {
   var packet = Packet {}
   if @rng.chance(0.5) {
-    drawn = @draw_vote()
-    packet.proposal = Proposal { round: drawn.round, proposer: drawn.voter, log: drawn.log }
+    vote = @draw_vote()
+    packet.proposal = Proposal { round: vote.round, proposer: vote.voter, log: vote.log }
   }
 
   if @rng.chance(0.5) { packet.vote = @draw_vote() }
@@ -50,7 +51,7 @@ fn Mischief.draw_packet(edit self) -> Packet {
 
 // Posts a few packets for each liar, which arrive from tick `first` to tick `last`.
 fn Mischief.send(edit self, edit village: Village, first: Int, last: Int) {
-  for _ in 0..@rng.below(3 * @scenario.liars + 1) {
+  for _ in 0..@rng.below(3 * @scenario.liars() + 1) {
     delivery = Delivery {
       to: Size(@rng.below(@scenario.honest())),
       packet: Frozen.of(@draw_packet()),
@@ -98,14 +99,25 @@ test "any village agrees until a round is marked, whatever its liars send" (
   seed: u64,
 ) {
   members = 1 + others + 2 * liars
-  scenario = Scenario { members, liars, rounds: 8, awake: 100 - 15 * asleep, delay, seed }
+  scenario = Scenario {
+    village: drawn(members, liars, awake: 100 - 15 * asleep),
+    rounds: 8,
+    delay,
+    seed,
+  }
+
   _ = check_run(play_with_mischief(scenario))
 }
 
 test "unscripted liars who are outnumbered by just one neither split the village nor stop it" {
   liars = each(1, 2, 3)
   for seed in 0..5 {
-    scenario = Scenario { members: 2 * liars + 1, liars, awake: 100, rounds: 60, seed: u64(seed) }
+    scenario = Scenario {
+      village: drawn(members: 2 * liars + 1, liars, awake: 100),
+      rounds: 60,
+      seed: u64(seed),
+    }
+
     run = play_with_mischief(scenario)
     expect check_run(run) == 60 and most_decided(run[60]) >= 30
 

@@ -7,9 +7,15 @@ const first_names: List<Text> = [
   "Ned", "Oz", "Pam", "Quin", "Ray", "Sue", "Tom", "Una", "Val", "Wes", "Xia", "Yan", "Zoe",
 ]
 
-// Without a plan, after Zoe comes Ada2.
 pub fn name_of(member: Member, scenario: Scenario) -> Text {
-  if scenario.plan is some(plan) { return plan.names[member] }
+  match scenario.village {
+    :drawn(_) => stock_name(member)
+    :planned(plan) => plan.names[member]
+  }
+}
+
+// After Zoe comes Ada2.
+fn stock_name(member: Member) -> Text {
   name = first_names[member % first_names.size]
   if member < first_names.size { name } else { "{name}{member / first_names.size + 1}" }
 }

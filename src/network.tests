@@ -1,3 +1,5 @@
+import ./helpers { drawn }
+
 // Broadcasts one packet at time 0, and returns when it reached each member.
 fn arrival_times(edit network: Network) -> List<Int> {
   network.start_round()
@@ -17,14 +19,14 @@ fn arrival_times(edit network: Network) -> List<Int> {
 
 test "a broadcast reaches each honest member once, after 1 to `delay` ticks" {
   delay = each(1, 10, 14)
-  var network = Network.new(Scenario { members: 300, delay }, 1)
+  var network = Network.new(Scenario { village: drawn(members: 300), delay }, 1)
   times = arrival_times(edit network)
   expect times.min() == 1 and times.max() == delay
   expect network.slowest == delay
 }
 
 test "a storm makes the far side late, and the network says by how much" (seed: u64) {
-  var network = Network.new(Scenario { members: 80, storms: 100 }, seed)
+  var network = Network.new(Scenario { village: drawn(members: 80), storms: 100 }, seed)
   times = arrival_times(edit network)
   expect 1 <= times[0] <= 10
   expect network.slowest > 10 and times.max() == network.slowest
@@ -39,7 +41,8 @@ test "in a village of any size, a storm cuts off half of the honest members" (
   honest: Honest,
   seed: u64,
 ) {
-  var network = Network.new(Scenario { members: honest + 2, liars: 2, storms: 100 }, seed)
+  var network =
+    Network.new(Scenario { village: drawn(members: honest + 2, liars: 2), storms: 100 }, seed)
   late = arrival_times(edit network).count(time => time > 10)
   expect (2 * late - honest).abs() <= 1
 }
@@ -47,7 +50,7 @@ test "in a village of any size, a storm cuts off half of the honest members" (
 test "in a village of any size, storms come in the share of the rounds that was asked for" {
   members = each(2, 3, 4, 9)
   (storms, low, high) = each((0, 0, 0), (30, 260, 340), (100, 1000, 1000))
-  var network = Network.new(Scenario { members, liars: 0, storms }, 1), stormy = 0
+  var network = Network.new(Scenario { village: drawn(members, liars: 0), storms }, 1), stormy = 0
   for round in 0..1000 {
     network.start_round()
     network.broadcast(round * 61, 0, Packet {})
@@ -60,7 +63,8 @@ test "in a village of any size, storms come in the share of the rounds that was 
 test "a storm can cut a member off from any other" {
   var is_parted = [false; 6]
   for seed in 0..20 {
-    var network = Network.new(Scenario { members: 6, liars: 0, storms: 100 }, u64(seed))
+    var network =
+      Network.new(Scenario { village: drawn(members: 6, liars: 0), storms: 100 }, u64(seed))
     for member, time in arrival_times(edit network) {
       if time > 10 { is_parted[member] = true }
     }

@@ -3,10 +3,11 @@ import cli
 import io
 import ./bookings { Member }
 import ./names { find_honest }
-import ./plan
-import ./scenario { Count, Percent, Scenario }
+import ./plan { Plan }
+import ./scenario { Count, Drawn, Percent, Scenario, VillageKind }
 
 const defaults = Scenario {}
+const drawn_defaults = Drawn {}
 
 // Simulates village computers that extend one booking log with whoever is awake.
 pub data Options {
@@ -27,39 +28,36 @@ pub Options is cli.Cli { watch as "--watch NAME", plan as "--plan FILE" }
 
 // It reads the plan, if there is one.
 pub fn Options.scenario(self) -> Scenario {
-  if @plan is not none and @replaced_by_plan() is some(option) {
-    fail cli.invalid("village", "{option} can't be given with --plan")
+  village: VillageKind = match @plan {
+    none => :drawn(@drawn())
+    some(file) => :planned(@read_plan(file))
   }
 
-  members = @members else defaults.members
-  liars = @liars else defaults.liars
+  Scenario { village, rounds: @rounds, delay: @delay, storms: @storms, seed: @seed }
+}
+
+fn Options.drawn(self) -> Drawn {
+  members = @members else drawn_defaults.members
+  liars = @liars else drawn_defaults.liars
   if liars >= members {
     fail cli.invalid("village", "at least one member must be honest")
   }
 
-  drawn = Scenario {
+  Drawn {
     members,
     liars,
-    rounds: @rounds,
-    awake: @awake else defaults.awake,
-    stay: @stay else defaults.stay,
-    delay: @delay,
-    storms: @storms,
-    seed: @seed,
+    awake: @awake else drawn_defaults.awake,
+    stay: @stay else drawn_defaults.stay,
   }
-
-  file = @plan else return drawn
-
-  // Bytes that aren't UTF-8 make their line bad, unless it's a comment.
-  drawn.with_plan(plan.parse(io.read(file.path()).utf8_lossy()))
 }
 
-// The member that --watch names, if it's given.
-pub fn Options.watched(self, scenario: Scenario) -> Member? {
-  name = try @watch
-  member = find_honest(name, scenario)
-    else fail cli.invalid("village", "--watch must name an honest member")
-  member
+fn Options.read_plan(self, file: cli.File) -> Plan {
+  if @replaced_by_plan() is some(option) {
+    fail cli.invalid("village", "{option} can't be given with --plan")
+  }
+
+  // Bytes that aren't UTF-8 make their line bad, unless it's a comment.
+  plan.parse(io.read(file.path()).utf8_lossy())
 }
 
 fn Options.replaced_by_plan(self) -> LogLine? {
@@ -68,4 +66,12 @@ fn Options.replaced_by_plan(self) -> LogLine? {
   if @awake is not none { return "--awake" }
   if @stay is not none { return "--stay" }
   none
+}
+
+// The member that --watch names, if it's given.
+pub fn Options.watched(self, scenario: Scenario) -> Member? {
+  name = try @watch
+  member = find_honest(name, scenario)
+    else fail cli.invalid("village", "--watch must name an honest member")
+  member
 }

@@ -38,7 +38,7 @@ fn draw_rough_plan(edit rng: Rng) -> plan.Plan {
 fn check_recovery(seed: u64) -> Bool {
   var rng = random.new(seed)
   planned = draw_rough_plan(edit rng)
-  calm = Scenario { seed }.with_plan(planned)
+  calm = Scenario { village: :planned(planned), seed }
   var village = Village.new(Scenario { ..calm, storms: if rng.chance(0.3) { 50 } else { 0 } })
   rough = List.filled_by(rough_rounds + 1, _ => village.play_round())[rough_rounds]
   network_of(edit village) = Network.new(calm, seed)

@@ -35,9 +35,10 @@ pub fn Report.new(scenario: Scenario, watched: Member? = none) -> Report {
 
 pub fn Report.heading(self) -> Text {
   initials =
-    List.filled_by(@scenario.members, member => copy name_of(member, @scenario)[..1]).join("")
+    List.filled_by(@scenario.members(), member => copy name_of(member, @scenario)[..1]).join("")
+  members = @scenario.members().with_noun("member", "members")
   """
-    {@scenario.members.with_noun("member", "members")}, {@scenario.liars} lying, seed {@scenario.seed}
+    {members}, {@scenario.liars()} lying, seed {@scenario.seed}
     {Presence.all.map(it => "{it.symbol} {it.meaning}").join("   ")}
     Then come the honest votes, and the length of the log that listeners hold at each grade.
 

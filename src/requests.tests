@@ -53,7 +53,7 @@ fn draw_scenario(seed: u64, has_withdrawals: Bool, has_dozer: Bool = false) -> S
     }
   }
 
-  Scenario { rounds, storms, seed }.with_plan(plan.parse(text))
+  Scenario { village: :planned(plan.parse(text)), rounds, storms, seed }
 }
 
 // The answer in the ticket's words, worked out from the whole run, and whether it's disputed.
@@ -96,7 +96,7 @@ fn keeps_answer(request: Request, round: Size, asks: [Ask]) -> Bool {
 // Runs a drawn plan, checks all that must hold, and returns the kinds of answer that were given.
 fn check_plan(seed: u64, has_withdrawals: Bool = false) -> List<Text> {
   scenario = draw_scenario(seed, has_withdrawals)
-  plan.Plan { asks, withdrawals, .. } = scenario.plan else panic("it has a plan")
+  :planned(plan.Plan { asks, withdrawals, .. }) = scenario.village else panic("it has a plan")
   var village = Village.new(scenario)
   var requests = Requests.new(asks, withdrawals)
   var kinds = List<Text>()
@@ -183,7 +183,8 @@ data Ending { lines: List<Line>, withdrawals: List<Withdrawal>, held: List<Booki
 
 fn draw_ending(seed: u64) -> Ending {
   scenario = draw_scenario(seed, true, has_dozer: seed % 2 == 1)
-  plan.Plan { asks, withdrawals, names: askers, .. } = scenario.plan else panic("it has a plan")
+  :planned(plan.Plan { asks, withdrawals, names: askers, .. }) =
+    scenario.village else panic("it has a plan")
   var village = Village.new(scenario)
   var findings = Findings.new(scenario)
   run = List.filled_by(rounds + 1, _ => village.play_round())

@@ -72,7 +72,7 @@ pub type Village {
   claim @network.next_time == @next_round * ticks_per_round
   claim @history.size == @next_round
   claim if @history.last() is some(last) {
-    last.round.seats.size == @scenario.members and every member, seat in last.round.seats {
+    last.round.seats.size == @scenario.members() and every member, seat in last.round.seats {
       seat
         == if member < @computers.size {
           @computers[member].last_seat
@@ -127,7 +127,7 @@ pub fn Village.new(scenario: Scenario) -> Village {
     scenario,
     computers: List.filled_by(
       scenario.honest(),
-      member => Computer.new(member, scenario.members, lottery),
+      member => Computer.new(member, scenario.members(), lottery),
     ),
     liars: Liars.new(scenario, rng.next()),
     attendance: Attendance.new(scenario, rng.next()),
@@ -281,10 +281,10 @@ fn take_turn(
 
 fn record(computers: [Computer], scenario: Scenario) -> Round {
   proved require computers.size == scenario.honest()
-  claim is_record_of(result, computers, scenario.members)
+  claim is_record_of(result, computers, scenario.members())
 
   var seats = computers.map(computer => computer.seat())
-  seats.grow_by(scenario.liars, Seat { is_liar: true })
+  seats.grow_by(scenario.liars(), Seat { is_liar: true })
   Round { seats }
 }
 
@@ -299,7 +299,7 @@ fn make_wishes(round: Size, scenario: Scenario, edit computers: List<Computer>, 
   proved require wish_as_planned(computers, round - 1, scenario)
   claim wish_as_planned(computers, round, scenario)
 
-  if scenario.plan is some(plan) {
+  if scenario.village is :planned(plan) {
     // These come first, since they don't cover an ask in the same round.
     for at, withdrawal in plan.withdrawals {
       invariant wish_as_planned(computers, round - 1, scenario)

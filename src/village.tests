@@ -1,5 +1,6 @@
 // Whole villages that are drawn at random: that they decide, agree, and have their rounds marked.
 // The tests in mischief.tests, wishes.tests and recovery.tests use the helpers here too.
+import ./helpers { drawn }
 
 // Every round of a run, starting with round 0.
 pub fn play(scenario: Scenario) -> List<Outcome> {
@@ -57,14 +58,15 @@ pub type Delay = Int where 1 <= it <= 13
 
 test "when all are awake and honest, all decide a booking in every round" (seed: u64) {
   members = each(1, 2, 5)
-  for outcome in play(Scenario { members, liars: 0, awake: 100, rounds: 4, seed })[1..] {
+  run = play(Scenario { village: drawn(members, liars: 0, awake: 100), rounds: 4, seed })
+  for outcome in run[1..] {
     expect outcome.breaches() == [] and not has_conflict(outcome)
     expect outcome.round.seats.all(seat => seat.standing.decided.size() == outcome.number)
   }
 }
 
 test "the log keeps growing though a majority of the members is never awake" {
-  run = play(Scenario { members: 60, liars: 0, awake: 20, rounds: 40 })
+  run = play(Scenario { village: drawn(members: 60, liars: 0, awake: 20), rounds: 40 })
   for outcome in run[1..] {
     expect outcome.ticks_awake.count(ticks => ticks > 0) < 30
     expect outcome.breaches() == [] and not has_conflict(outcome)
@@ -73,19 +75,18 @@ test "the log keeps growing though a majority of the members is never awake" {
 }
 
 test "a round in which nobody votes is marked, and decides nothing" {
-  for outcome in play(Scenario { liars: 0, awake: 0, rounds: 3 })[1..] {
+  for outcome in play(Scenario { village: drawn(liars: 0, awake: 0), rounds: 3 })[1..] {
     expect outcome.breaches() == [:too_few_honest] and most_decided(outcome) == 0
   }
 }
 
 test "a delay of one tick over the bound is marked" {
-  for outcome in play(Scenario { members: 6, liars: 0, awake: 100, delay: 11, rounds: 3 })[1..] {
-    expect outcome.breaches() == [:late_message]
-  }
+  run = play(Scenario { village: drawn(members: 6, liars: 0, awake: 100), delay: 11, rounds: 3 })
+  for outcome in run[1..] { expect outcome.breaches() == [:late_message] }
 }
 
 test "storms can split the village, and the conflict is found" {
-  run = play(Scenario { members: 8, liars: 0, awake: 100, storms: 100 })
+  run = play(Scenario { village: drawn(members: 8, liars: 0, awake: 100), storms: 100 })
   expect run[1].breaches() == [:late_message] and has_conflict(run[20])
 }
 
@@ -106,11 +107,8 @@ test "any village keeps the rules, and agrees until a round is marked" (
   members = 1 + 2 * others + liars
   storms = if is_stormy { 25 } else { 0 }
   _ = check_run(play(Scenario {
-    members,
-    liars,
+    village: drawn(members, liars, awake, stay: 1 + stay),
     rounds: 8,
-    awake,
-    stay: 1 + stay,
     delay,
     storms,
     seed,
@@ -120,7 +118,12 @@ test "any village keeps the rules, and agrees until a round is marked" (
 test "liars who are outnumbered by just one never split the village" {
   liars = each(1, 2, 3)
   for seed in 0..10 {
-    scenario = Scenario { members: 2 * liars + 1, liars, awake: 100, rounds: 60, seed: u64(seed) }
+    scenario = Scenario {
+      village: drawn(members: 2 * liars + 1, liars, awake: 100),
+      rounds: 60,
+      seed: u64(seed),
+    }
+
     expect check_run(play(scenario)) == 60
   }
 }
@@ -128,14 +131,15 @@ test "liars who are outnumbered by just one never split the village" {
 test "liars never split a village that comes and goes" {
   var sound_rounds = 0
   for seed in 0..20 {
-    sound_rounds += check_run(play(Scenario { members: 14, awake: 65, stay: 2, seed: u64(seed) }))
+    scenario = Scenario { village: drawn(members: 14, awake: 65, stay: 2), seed: u64(seed) }
+    sound_rounds += check_run(play(scenario))
   }
 
   expect sound_rounds >= 300
 }
 
 test "the liars really do get caught, and make honest nodes grade differently" {
-  run = play(Scenario { members: 5, liars: 2, awake: 100, rounds: 300 })
+  run = play(Scenario { village: drawn(members: 5, liars: 2, awake: 100), rounds: 300 })
   standings = run.map(outcome => outcome.round.seats[..3].map(seat => seat.standing))
   expect standings.any(all => all[0].decided != all[1].decided)
   expect standings.any(all => all[0].lock != all[1].lock)
@@ -144,13 +148,18 @@ test "the liars really do get caught, and make honest nodes grade differently" {
 }
 
 test "liars who outnumber the honest voters can split the village, in marked rounds" {
-  run = play(Scenario { members: 12, liars: 4, awake: 30, rounds: 150, seed: each(0, 1, 2, 3) })
+  run = play(Scenario {
+    village: drawn(members: 12, liars: 4, awake: 30),
+    rounds: 150,
+    seed: each(0, 1, 2, 3),
+  })
+
   first = run.find_where(outcome => has_conflict(outcome)) else panic("expected a conflict")
   expect run[1..=first].any(outcome => outcome.breaches() == [:too_few_honest])
 }
 
 test "a village that got through broken rounds without a conflict carries on deciding" {
-  run = play(Scenario { members: 21, awake: 35, stay: 6 })
+  run = play(Scenario { village: drawn(members: 21, awake: 35, stay: 6) })
   expect run[4..=15].all(outcome => outcome.breaches() == [:too_few_honest])
   expect run[16..].all(outcome => outcome.breaches() == [] and not has_conflict(outcome))
   expect most_decided(run[20]) >= most_decided(run[15]) + 5

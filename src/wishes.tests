@@ -1,12 +1,13 @@
 // That a plan's computers are on in its hours, and want and propose the nights that it asks for.
 import random
 import ./bookings { Member }
+import ./helpers { drawn }
 import ./plan
 import ./scenario { Scenario }
 import ./village { Outcome, Village, computers_of, nights_decided, play }
 
 fn play_plan(text: Str, rounds: scenario.Count, seed: u64 = 1) -> List<Outcome> {
-  play(Scenario { rounds, seed }.with_plan(plan.parse(text)))
+  play(Scenario { village: :planned(plan.parse(text)), rounds, seed })
 }
 
 // The nights that the plan has a member want in a round, in the order of asking.
@@ -44,9 +45,9 @@ test "nights that were asked for during sleep are proposed by round, and then by
 test "a seed gives each place of a plan the ticket that it has without one" (seed: u64) {
   asks = "ask A 1 1\nask B 2 1\nask C 3 1"
   planned = play_plan("member A 0-\nmember B 0-\nmember C 0-\n{asks}", 1, seed)
-  drawn = play(Scenario { members: 3, liars: 0, awake: 100, rounds: 1, seed })
+  unplanned = play(Scenario { village: drawn(members: 3, liars: 0, awake: 100), rounds: 1, seed })
   expect planned[1].round.seats[0].standing.decided.bookings[0].member
-    == drawn[1].round.seats[0].standing.decided.bookings[0].member
+    == unplanned[1].round.seats[0].standing.decided.bookings[0].member
 }
 
 test "a withdrawal covers only its member's earlier asks, and a new ask goes to the back" {
@@ -65,7 +66,7 @@ test "a computer wants just the undecided nights of the asks that stand, asleep 
   }
 
   planned = plan.parse(text)
-  var village = Village.new(Scenario { seed }.with_plan(planned))
+  var village = Village.new(Scenario { village: :planned(planned), seed })
   for round in 0..7 {
     _ = village.play_round()
     for member, computer in computers_of(village) {

@@ -6,7 +6,7 @@ part of village
 spec fn is_in_step(computer: Computer, member: Member, round: Size, network: Network) -> Bool {
   computer.round == round
     and computer.node.member == member
-    and computer.node.tally.ballots.size == network.scenario.members
+    and computer.node.tally.ballots.size == network.scenario.members()
     and computer.node.next_time <= network.next_time
     and has_heard_all(computer, network)
     and has_told_all(computer, network)
@@ -87,7 +87,9 @@ proof fn listener_hears(
   sent: Tick,
 ) {
   require is_in_step(listener, member, vote.round, network), listener.has_listened()
-  require member < network.scenario.honest(), vote.voter < network.scenario.members, vote.round >= 1
+  require member < network.scenario.honest(),
+    vote.voter < network.scenario.members(),
+    vote.round >= 1
   require network.slowest <= delay_bound, network.spreads(vote, listener.start() + sent)
   claim if sent + delay_bound <= last_tick {
     accounts_for(listener.node.tally.ballots[vote.voter], vote.log, sent + delay_bound)
@@ -121,7 +123,7 @@ proof fn hears_echo(
   voter: Member,
 ) {
   require are_in_step(computers, round, network), round >= 1, network.slowest <= delay_bound
-  require listener < computers.size, source < computers.size, voter < network.scenario.members
+  require listener < computers.size, source < computers.size, voter < network.scenario.members()
   require computers[listener].has_listened(), computers[source].has_listened()
   claim is_echoed(
     computers[listener].node.tally.ballots[voter],
@@ -159,7 +161,7 @@ proof fn hears_echo(
 
 proof fn round_is_timely(computers: [Computer], number: Size, network: Network, round: Round) {
   require are_in_step(computers, number, network), number >= 1, network.slowest <= delay_bound
-  require is_record_of(round, computers, network.scenario.members)
+  require is_record_of(round, computers, network.scenario.members())
   claim round.is_timely()
 
   prove every listener in 0..computers.size {
@@ -174,7 +176,7 @@ proof fn round_is_timely(computers: [Computer], number: Size, network: Network, 
 
   prove every listener in 0..computers.size {
     every source in 0..computers.size {
-      every voter in 0..network.scenario.members {
+      every voter in 0..network.scenario.members() {
         if computers[listener].has_listened() and computers[source].has_listened() {
           is_echoed(
             computers[listener].node.tally.ballots[voter],
