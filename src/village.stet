@@ -11,11 +11,11 @@ import ./liars { Liars, Trick }
 import ./lottery { Lottery }
 import ./messages { Packet, Vote, is_held_in, is_in }
 import ./network { Network }
-import ./nights { draw_free_night }
 import ./safety { Round, Seat, is_echoed, is_faithful }
 import ./scenario { Scenario }
 import ./tally { Ballot, accounts_for }
 import ./timetable { Tick, delay_bound, last_tick, round_of, ticks_per_round, vote_tick }
+import ./wishes { make_wishes, wish_as_planned }
 
 pub data Outcome {
   number: Size,
@@ -293,37 +293,4 @@ fn end_round(edit computers: List<Computer>) {
     and every member, computer in computers { computer.is_next_after((old computers)[member]) }
 
   for edit computer in computers { computer.end_round() }
-}
-
-fn make_wishes(round: Size, scenario: Scenario, edit computers: List<Computer>, edit rng: Rng) {
-  proved require wish_as_planned(computers, round - 1, scenario)
-  claim wish_as_planned(computers, round, scenario)
-
-  if scenario.village is :planned(plan) {
-    // These come first, since they don't cover an ask in the same round.
-    for at, withdrawal in plan.withdrawals {
-      invariant wish_as_planned(computers, round - 1, scenario)
-      invariant every done in plan.withdrawals[..at] {
-        if done.round == round { not computers[done.member].node.wishes.has(done.night) }
-      }
-
-      if withdrawal.round == round { computers[withdrawal.member].withdraw(withdrawal.night) }
-    }
-
-    for ask in plan.asks {
-      invariant wish_as_planned(computers, round, scenario)
-
-      if ask.round == round { computers[ask.member].request(ask.night) }
-    }
-
-    return
-  }
-
-  // Without a plan, each villager wants one night at a time, which looks free on their own
-  // computer.
-  for edit computer in computers {
-    if computer.node.wishes.is_empty() {
-      computer.request(draw_free_night(computer.node.standing.decided, edit rng))
-    }
-  }
 }

@@ -1,9 +1,6 @@
 // That a plan's computers are on in its hours, and want and propose the nights that it asks for.
-import random
 import ./bookings { Member }
 import ./helpers { drawn }
-import ./plan
-import ./scenario { Scenario }
 import ./village { Outcome, Village, computers_of, nights_decided, play }
 
 fn play_plan(text: Str, rounds: scenario.Count, seed: u64 = 1) -> List<Outcome> {
@@ -11,7 +8,7 @@ fn play_plan(text: Str, rounds: scenario.Count, seed: u64 = 1) -> List<Outcome> 
 }
 
 // The nights that the plan has a member want in a round, in the order of asking.
-pub fn wanted_by(member: Member, round: Size, planned: plan.Plan) -> List<Size> {
+pub fn wanted_by(member: Member, round: Size, planned: Plan) -> List<Size> {
   var nights = List<Size>()
   for ask in planned.asks.sorted_by(ask => ask.round) {
     is_withdrawn = planned.withdrawals.any(it => {

@@ -213,10 +213,3 @@ spec fn holds_only_allowed(computers: [Computer], liars: Liars, network: Network
     }
   }
 }
-
-// No computer has a wish that its owner has withdrawn by this round, and not asked for again.
-spec fn wish_as_planned(computers: [Computer], round: Int, scenario: Scenario) -> Bool {
-  every member, computer in computers {
-    every night in computer.node.wishes { scenario.may_add(member, night, round) }
-  }
-}
