@@ -43,9 +43,9 @@ pub fn Computer.new(member: Member, members: Size, lottery: Lottery) -> Computer
   Computer { node: Node.new(member, members, lottery), last_seat: proof_only(Seat {}) }
 }
 
-pub fn Computer.request(edit self, night: Size) { @node.request(night) }
+pub fn Computer.add_wish(edit self, night: Size) { @node.add_wish(night) }
 
-pub fn Computer.withdraw(edit self, night: Size) { @node.withdraw(night) }
+pub fn Computer.drop_wish(edit self, night: Size) { @node.drop_wish(night) }
 
 // It's only called at the ticks when the computer is on.
 pub fn Computer.tick(edit self, now: Size, inbox: [Frozen<Packet>]) -> Packet {

@@ -77,7 +77,8 @@ pub spec fn Node.holds(self, booking: Booking) -> Bool {
     or any _, proposal in @proposals { proposal.log.holds(booking) }
 }
 
-pub spec fn Node.may_propose(self, booking: Booking) -> Bool {
+// A proposal holds only the bookings of the node's candidate, and its own wishes.
+pub spec fn Node.may_put_in_proposal(self, booking: Booking) -> Bool {
   @standing.candidate.holds(booking) or (booking.member == @member and @wishes.has(booking.night))
 }
 
@@ -93,14 +94,14 @@ pub fn Node.new(member: Member, members: Size, lottery: Lottery) -> Node {
   Node { member, lottery, standing: Standing.new(), tally: Tally.new(members) }
 }
 
-// The node proposes this night until it's decided who has it, or it's withdrawn.
-pub fn Node.request(edit self, night: Size) {
+// The node proposes this night until it's decided who has it, or the wish is dropped.
+pub fn Node.add_wish(edit self, night: Size) {
   if not @standing.decided.is_booked(night) { @wishes.push_unique(night) }
 }
 
 // The node adds this night to no more proposals. Its logs stay as they are, since others may have
 // decided a booking that it has already proposed.
-pub fn Node.withdraw(edit self, night: Size) { @wishes.retain(wish => wish != night) }
+pub fn Node.drop_wish(edit self, night: Size) { @wishes.retain(wish => wish != night) }
 
 // Runs the node for one tick, and returns what it sends to every member, itself included. A
 // sleeping node isn't called, and loses its mail. It finds out that it slept from the gap in `now`.
@@ -126,21 +127,20 @@ pub fn Node.tick(edit self, now: Size, inbox: [Frozen<Packet>]) -> Packet {
 
   // Nor does one that wants no night, since winning the lottery would waste the round, unless
   // others may have missed what it decided.
-  claim if result.proposal is not none {
-    (old @standing).is_unheeded
-      or any night in old @wishes { not (old @standing).decided.is_booked(night) }
-  }
+  spec has_cause = (old @standing).is_unheeded
+    or any night in old @wishes { not (old @standing).decided.is_booked(night) }
+  claim if result.proposal is not none { has_cause }
 
   // In either case it does propose, and passes on all that it has decided.
   claim if now % ticks_per_round == propose_tick
       and @awake_since <= now - ticks_per_round
-      and ((old @standing).is_unheeded or not (old @wishes).is_empty()) {
+      and has_cause {
     result.proposal is some(proposal) and proposal.log.extends((old @standing).decided)
   }
 
   // All that a proposal adds to its candidate is its own wishes, and no tick gives it a new one.
   claim if result.proposal is some(proposal) {
-    every booking in proposal.log.bookings { (old self).may_propose(booking) }
+    every booking in proposal.log.bookings { (old self).may_put_in_proposal(booking) }
   }
 
   claim every night in @wishes { (old @wishes).has(night) }
@@ -266,7 +266,7 @@ fn Node.is_current(self, round: Size, sender: Member) -> Bool {
 }
 
 fn Node.propose(self) -> Proposal {
-  claim every booking in result.log.bookings { @holds(booking) and @may_propose(booking) }
+  claim every booking in result.log.bookings { @may_put_in_proposal(booking) }
 
   var log = @standing.candidate
   for night in @wishes { log.book(Booking { member: @member, night }) }

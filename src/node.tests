@@ -78,7 +78,7 @@ test "a packet's echoes count even if it also holds a proposal and a vote" {
 
 test "a node echoes at the ticks when it proposes, votes and closes the round" {
   var node = new_node()
-  node.request('b')
+  node.add_wish('b')
   vote = vote_for("a", 1, 3)
   expect node.deliver(at(1, each(0, 10, 60)), Packet { vote }).echoes == [vote]
 }
@@ -124,8 +124,8 @@ test "a proposal counts up to the tick of the vote, and only in its own round" {
 
 test "a node proposes its wishes on top of its candidate, until they're decided" {
   var node = new_node()
-  node.request('a')
-  node.request('c')
+  node.add_wish('a')
+  node.add_wish('c')
   _ = node.deliver(at(1, 35), Packet { vote: vote_for("ba", 1, 3) })
   expect node.deliver(at(2, 0), Packet {}) == proposal_of("bac", 2, 0)
   expect node.wishes.size == 2
@@ -139,7 +139,7 @@ test "a node that wants no night, or only one that it has decided, votes but doe
   var node = new_node()
   _ = node.deliver(at(1, 15), Packet { vote: vote_for("a", 1, 3) })
   _ = node.idle(at(1, 16), at(2, 0))
-  if each(false, true) { node.request('a') }
+  if each(false, true) { node.add_wish('a') }
   expect node.tick(at(2, 0), []).is_empty()
   expect node.idle(at(2, 1), at(3, 0)) == [vote_for("a", 2, 0)]
 }
@@ -156,20 +156,20 @@ test "a node that wants no night proposes what it has decided, while too few vot
 
 test "a node still proposes while its only wish is in its candidate, but not decided" {
   var node = new_node()
-  node.request('a')
+  node.add_wish('a')
   _ = node.deliver(at(1, 35), Packet { vote: vote_for("a", 1, 3) })
   expect node.deliver(at(2, 0), Packet {}) == proposal_of("a", 2, 0)
 }
 
 test "a node adds no withdrawn night, but keeps one that's in its candidate" {
   var node = new_node()
-  for night in "abc".bytes { node.request(night) }
+  for night in "abc".bytes { node.add_wish(night) }
   _ = node.deliver(at(1, 35), Packet { vote: vote_for("a", 1, 3) })
   _ = node.idle(at(1, 36), at(2, 0))
-  for night in "abx".bytes { node.withdraw(night) }
+  for night in "abx".bytes { node.drop_wish(night) }
   expect node.tick(at(2, 0), []) == proposal_of("ac", 2, 0)
 
-  node.withdraw('c')
+  node.drop_wish('c')
   expect node.deliver(at(3, 0), Packet {}).is_empty()
 }
 

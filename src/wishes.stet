@@ -26,7 +26,7 @@ pub fn make_wishes(round: Size, scenario: Scenario, edit computers: List<Compute
 fn draw_wishes(edit computers: List<Computer>, edit rng: Rng) {
   for edit computer in computers {
     if computer.node.wishes.is_empty() {
-      computer.request(draw_free_night(computer.node.standing.decided, edit rng))
+      computer.add_wish(draw_free_night(computer.node.standing.decided, edit rng))
     }
   }
 }
@@ -42,13 +42,13 @@ fn follow_plan(round: Size, plan: Plan, edit computers: List<Computer>) {
       if done.round == round { not computers[done.member].node.wishes.has(done.night) }
     }
 
-    if withdrawal.round == round { computers[withdrawal.member].withdraw(withdrawal.night) }
+    if withdrawal.round == round { computers[withdrawal.member].drop_wish(withdrawal.night) }
   }
 
   for ask in plan.asks {
     invariant are_wanted(computers, round, plan)
 
-    if ask.round == round { computers[ask.member].request(ask.night) }
+    if ask.round == round { computers[ask.member].add_wish(ask.night) }
   }
 }
 
