@@ -9,7 +9,7 @@ import ./scenario { Scenario }
 import ./timetable { Grade, Tick, last_tick, propose_tick, round_of, tick_of, vote_tick }
 
 // The gang plays one trick in each round.
-pub type Trick =
+type Trick =
   | silence    // Send nothing.
   | two_faces  // Vote for one log to some nodes, and for a rival to the rest.
   | whisper    // Vote to just one node, at any time, so that others only hear by its echo.
@@ -19,7 +19,7 @@ pub type Trick =
 pub type Liars {
   pub readonly scenario: Scenario,
   rng: Rng,
-  pub readonly trick: Trick = :silence,
+  trick: Trick = :silence,
   latest: BookingLog = BookingLog.empty(),  // The last honest proposal.
   honest_votes: List<BookingLog> = [],      // Those of this round.
 }

@@ -18,7 +18,7 @@ pub fn decider(nights: Str) -> Seat { listener(tally_of([(0, nights, 11)])) }
 
 fn outcome_of(number: Size, take seats: List<Seat>, slowest_delay: Int = 10) -> Outcome {
   ticks_awake = seats.map(seat => if seat.tally is none { 0 } else { 61 })
-  Outcome { number, round: Round { seats }, ticks_awake, slowest_delay, trick: :silence }
+  Outcome { number, round: Round { seats }, ticks_awake, slowest_delay }
 }
 
 fn new_report(watched: Member? = none) -> Report { Report.new(Scenario { rounds: 3 }, watched) }

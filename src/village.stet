@@ -7,7 +7,7 @@ import ./audit { Breach }
 import ./bookings { Booking, BookingLog, Member }
 import ./computer { Computer }
 import ./hearing { is_tallied }
-import ./liars { Liars, Trick }
+import ./liars { Liars }
 import ./lottery { Lottery }
 import ./messages { Packet, Vote, is_held_in, is_in }
 import ./network { Network }
@@ -22,7 +22,6 @@ pub data Outcome {
   round: Round,
   ticks_awake: List<Int>,  // For each honest member.
   slowest_delay: Int,
-  trick: Trick,
 }
 
 pub spec fn Outcome.keeps_assumptions(self) -> Bool {
@@ -164,7 +163,6 @@ pub fn Village.play_round(edit self) -> Outcome {
     round: record(@computers, @scenario),
     ticks_awake: @computers.map(computer => computer.ticks_awake),
     slowest_delay: @network.slowest,
-    trick: @liars.trick,
   }
 
   prove if number >= 1 and @network.slowest <= delay_bound { outcome.round.is_timely() } by {
