@@ -1,6 +1,6 @@
 // Judges a round from outside, knowing what no node can: who lies, and how long each packet took.
 import ./bookings { Member }
-import ./safety { Round }
+import ./round { Round }
 import ./timetable { delay_bound }
 
 // An assumption that a round broke.

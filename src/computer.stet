@@ -4,7 +4,7 @@ import ./bookings { BookingLog, Member }
 import ./lottery { Lottery }
 import ./messages { Packet }
 import ./node { Node }
-import ./safety { Seat, keeps_rules }
+import ./round { Seat, keeps_rules }
 import ./timetable { round_of, ticks_per_round, vote_tick }
 
 pub type Computer {

@@ -2,7 +2,7 @@
 import ./audit { Conflict }
 import ./bookings { Booking, BookingLog }
 import ./requests { Requests }
-import ./safety { Round }
+import ./round { Round }
 import ./scenario { Scenario }
 import ./village { Outcome }
 

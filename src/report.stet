@@ -3,7 +3,7 @@ import ./audit { Breach, Conflict }
 import ./bookings { Booking, Member }
 import ./findings { Findings }
 import ./names { describe, name_of }
-import ./safety { Round }
+import ./round { Round }
 import ./scenario { Scenario }
 import ./timetable { Grade, delay_bound, ticks_per_round }
 import ./village { Outcome }

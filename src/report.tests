@@ -1,6 +1,6 @@
 // These tests make up each round, so that they can ask for cases that real runs seldom reach.
 import ./helpers { log_of, tally_of }
-import ./safety { Seat }
+import ./round { Seat }
 import ./standing { Standing }
 import ./tally { Tally }
 import ./timetable { Tick }

@@ -11,7 +11,8 @@ import ./liars { Liars }
 import ./lottery { Lottery }
 import ./messages { Packet, Vote, is_held_in, is_in }
 import ./network { Network }
-import ./safety { Round, Seat, is_echoed, is_faithful }
+import ./round { Round, Seat, is_echoed, is_faithful }
+import ./safety
 import ./scenario { Scenario }
 import ./tally { Ballot, accounts_for }
 import ./timetable { Tick, delay_bound, last_tick, round_of, ticks_per_round, vote_tick }

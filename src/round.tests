@@ -1,4 +1,5 @@
-// The proof only matters if its conditions can be met, and if they tell good rounds from bad ones.
+// The proof in safety.stet only matters if its conditions can be met, and if they tell good rounds
+// from bad ones.
 import ./bookings { Member }
 import ./helpers { log_of, tally_of }
 import ./timetable { Tick }
