@@ -11,6 +11,7 @@ import ./liars { Liars }
 import ./lottery { Lottery }
 import ./messages { Packet, Vote, is_held_in, is_in }
 import ./network { Network }
+import ./progress
 import ./round { Round, Seat, is_echoed, is_faithful }
 import ./safety
 import ./scenario { Scenario }
@@ -97,7 +98,7 @@ pub proof fn heeded_until_marked(village: Village, last: Size) {
   require every at in 1..=last { village.history[at].keeps_assumptions() }
   claim every seat in village.history[last].round.seats { not seat.standing.is_unheeded }
 
-  safety.everyone_is_heeded(village.history[..=last].map(it => it.round), last)
+  progress.everyone_is_heeded(village.history[..=last].map(it => it.round), last)
 }
 
 // In any unmarked round, even after marked ones, each listener decides a log that all the honest
@@ -117,7 +118,7 @@ pub proof fn decides_when_unmarked(village: Village, at: Size, member: Member, l
 
   claim round.seats[member].standing.decided.extends(log)
 
-  safety.listeners_decide(previous, round, member, log)
+  progress.listeners_decide(previous, round, member, log)
 }
 
 pub fn Village.new(scenario: Scenario) -> Village {
