@@ -20,7 +20,6 @@
 
 ## Other rules
 ### Nodes
-- Round 0 is silent and isn't shown. Everyone listens through it, so even founders listen first.
 - A node that misses a single tick has to listen through a complete round again, though it echoes
   meanwhile. What arrives while it sleeps is lost.
 - A caught voter still counts in the turnout, and is only shut out for that round. A grade that was
@@ -68,8 +67,6 @@
 - "Newly decided" follows the longest decided log. After a conflict, it leaves out what a shorter
   fork decides until that overtakes, and then lists all the bookings in which the two differ.
 - An ask can be answered in a round that its asker slept through.
-- An ask for a round after the run's last is `waiting`, even if the asker's log holds the night. An
-  ask that's waiting is never DISPUTED.
-- A `booked` or `lost to` line that outlasts a withdrawal can be DISPUTED like any other.
+- An ask for a round after the run's last is `waiting`, even if the asker's log holds the night.
 - If a member withdraws, and has asked again by the time that their computer decides the night for
   them, it makes no difference which of the two asks was proposed.
