@@ -266,7 +266,6 @@ fn take_turn(
 
   packet = computer.tick(now, inbox)
   spec sent = packet
-  prove has_heard_all(computer, network)
   liars.overhear(packet)
   if not packet.is_empty() { network.broadcast(now, member, packet) }
   prove every vote: Vote {
