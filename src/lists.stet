@@ -1,6 +1,7 @@
 // The two lists that end a plan's report: the longest decided log, and a line for each ask.
 import ./findings { Findings }
 import ./names { describe, name_of }
+import ./plan { Ask }
 import ./requests { Status }
 import ./scenario { Scenario }
 
@@ -11,27 +12,30 @@ pub fn plan_lists(findings: Findings, scenario: Scenario) -> List<Text> {
   for booking in findings.longest.bookings { lines.push("  {describe(booking, scenario)}") }
   lines.push("Requests:")
   for at, status in requests.statuses() {
-    ask = requests.all[at].ask
-    asker = name_of(ask.member, scenario)
-    lines.push("  {asker}, night {ask.night}: {words_for(status, scenario)}")
+    lines.push(line_for(requests.all[at].ask, status, scenario))
   }
 
   lines
 }
 
-fn words_for(status: Status, scenario: Scenario) -> Text {
+fn line_for(ask: Ask, status: Status, scenario: Scenario) -> Text {
+  var line = "  {name_of(ask.member, scenario)}, night {ask.night}: "
   match status {
-    :waiting => "waiting"
-    :booked(round, is_too_late, is_disputed) => "booked in round {round}"
-      + ending(is_too_late, ", too late to withdraw")
-      + ending(is_disputed, ", DISPUTED")
-    :lost(holder, round, is_disputed) =>
-      "lost to {name_of(holder, scenario)} in round {round}" + ending(is_disputed, ", DISPUTED")
-    :withdrawn(round, is_still_held) =>
-      "withdrawn in round {round}" + ending(is_still_held, ", STILL HELD")
+    :waiting => line.add("waiting")
+    :booked(round, is_too_late, is_disputed) => {
+      line.add("booked in round {round}")
+      if is_too_late { line.add(", too late to withdraw") }
+      if is_disputed { line.add(", DISPUTED") }
+    }
+    :lost(holder, round, is_disputed) => {
+      line.add("lost to {name_of(holder, scenario)} in round {round}")
+      if is_disputed { line.add(", DISPUTED") }
+    }
+    :withdrawn(round, is_still_held) => {
+      line.add("withdrawn in round {round}")
+      if is_still_held { line.add(", STILL HELD") }
+    }
   }
-}
 
-fn ending(is_due: Bool, words: Str) -> Str {
-  if is_due { words } else { "" }
+  line
 }

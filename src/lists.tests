@@ -1,6 +1,5 @@
 // Checks the endings of the lines that are printed for generated plans with withdrawals.
 import ./bookings { Booking, Member }
-import ./plan { Ask }
 import ./trials { Mix, Trial, first_covering, rounds, run_trial }
 
 // An ask, and what's printed for it after the colon.
