@@ -140,7 +140,8 @@ fn Requests.status_of(self, request: Request, still_held: Set<Booking>) -> Statu
   :booked(round, @first_withdrawal(ask) is not none, @is_disputed(ask))
 }
 
-// Whether the status is the right one for the ask, with just the endings that are due.
+// Whether the status is the right one for the ask, with the endings that are due. It leaves
+// DISPUTED to `undisputed_until_marked` and the tests.
 spec fn Requests.is_right_status(self, request: Request, status: Status) -> Bool {
   ask = request.ask
   booking = Booking { member: ask.member, night: ask.night }
